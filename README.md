@@ -1,0 +1,3 @@
+# Poems Left at the Waterfall
+
+A web page, written in Stet. SPEC.md says what it is to be.
