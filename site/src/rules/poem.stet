@@ -1,0 +1,42 @@
+// A poem is three lines of phrases, and a pattern says how many syllables each line has.
+import json { Json }
+import ./phrase { Phrase, Subject, Syllables }
+
+pub table Pattern | title: Str | beats: [Syllables; 3] {
+  haiku           | "Haiku"    | [5, 7, 5]
+  katauta         | "Katauta"  | [5, 7, 7]
+  whisper         | "Whisper"  | [3, 5, 3]
+}
+
+pub Pattern is Json
+
+pub type LineNumber = Int where 0 <= it < 3
+
+// A poem's lines may be of any length, since a draft is a poem too.
+pub data Poem { lines: [List<Phrase>; 3] = [[], [], []] }
+pub Poem is Json
+
+pub fn syllables(line: [Phrase]) -> Int {
+  claim result == line.sum(phrase => Int(phrase.syllables))
+
+  line.sum(phrase => Int(phrase.syllables))
+}
+
+pub fn Poem.keeps(self, pattern: Pattern) -> Bool {
+  claim result == every line in 0..3 {
+    @lines[line].sum(phrase => Int(phrase.syllables)) == pattern.beats[line]
+  }
+
+  syllables(@lines[0]) == pattern.beats[0]
+    and syllables(@lines[1]) == pattern.beats[1]
+    and syllables(@lines[2]) == pattern.beats[2]
+}
+
+// Returns what each phrase is about, in the order that they are read.
+pub fn Poem.subjects(self) -> List<Subject> {
+  (@lines[0] + @lines[1] + @lines[2]).map(phrase => phrase.subject)
+}
+
+pub fn Poem.line_text(self, line: LineNumber) -> Text {
+  @lines[line].map(phrase => phrase.text).join(" ")
+}
