@@ -12,15 +12,14 @@ pub Pattern is Json
 
 pub type LineNumber = Int where 0 <= it < 3
 
-// A poem's lines may be of any length, since a draft is a poem too.
-pub data Poem { lines: [List<Phrase>; 3] = [[], [], []] }
+// No line has more than seven syllables, and so none has more than seven phrases.
+pub type Line = List<Phrase> where it.size <= 7
+
+// A poem's lines may fall short, since a draft is a poem too.
+pub data Poem { lines: [Line; 3] = [[], [], []] }
 pub Poem is Json
 
-pub fn syllables(line: [Phrase]) -> Int {
-  claim result == line.sum(phrase => Int(phrase.syllables))
-
-  line.sum(phrase => Int(phrase.syllables))
-}
+pub fn syllables(line: [Phrase]) -> Int { line.sum(phrase => Int(phrase.syllables)) }
 
 pub fn Poem.keeps(self, pattern: Pattern) -> Bool {
   claim result == every line in 0..3 {

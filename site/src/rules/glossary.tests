@@ -1,0 +1,40 @@
+import ./samples { haiku, poem_on }
+
+fn paired(names: Str) -> Text {
+  pairing = pairing_of(haiku(names).subjects()) else return "nothing"
+  "{pairing.image.name}={pairing.feeling.name}"
+}
+
+test "a feeling settles on the image before it, or else the one after" {
+  expect paired("heron apology -") == "heron=apology"
+  expect paired("heron - apology") == "heron=apology"
+  expect paired("moth heron apology") == "heron=apology"
+  expect paired("moth apology heron") == "moth=apology"
+  expect paired("apology heron moth") == "heron=apology"
+  expect paired("heron moth -") == "nothing"
+  expect paired("- apology -") == "nothing"
+}
+
+test "an entry points to the poem that gave the meaning, and not to one that repeats it" {
+  poems = ["moth - -", "heron - apology", "heron - apology", "heron - -"].map(it => haiku(it))
+  expect entries(poems, :heron) == [Entry { meaning: :apology, poem: 1 }]
+  expect entries(poems, :moth) == []
+}
+
+test "an image that is turned, and turned back, has an entry for each turn" {
+  poems = ["fox - doubt", "fox - promise", "bell - doubt", "fox - doubt"].map(it => haiku(it))
+  expect entries(poems, :fox).map(it => (it.meaning, it.poem))
+    == [(Feeling.doubt, 0), (Feeling.promise, 1), (Feeling.doubt, 3)]
+  expect images_for(poems, :doubt) == [Image.bell, Image.fox]
+  expect images_for(poems, :promise) == []
+}
+
+test "meanings match a notebook that is written up after each poem" (written: List<[Subject; 3]>) {
+  var notebook = Map<Image, Feeling>()
+  for subjects in written {
+    if pairing_of(subjects) is some(pairing) { notebook[pairing.image] = pairing.feeling }
+  }
+
+  poems = written.map(subjects => poem_on(subjects))
+  for image in Image.all { expect meaning(poems, image) == notebook.get(image) }
+}
