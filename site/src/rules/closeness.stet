@@ -1,0 +1,77 @@
+// How a reply brings the stranger closer, or doesn't. The page draws closeness as the moonbow.
+import ./phrase { Feeling }
+import ./poem { Poem }
+import ./reading { images_in, is_wordless, last_feeling, says }
+
+pub const whole_bow = 15
+pub const first_closeness = 3
+
+pub type Closeness = Int where 0 <= it <= whole_bow
+
+pub type Mood = wary | warm | close
+
+pub table mood(closeness: Closeness) -> Mood {
+  0..=7  => :wary
+  8..=14 => :warm
+  else   => :close
+}
+
+// Returns what someone who ends a poem on this feeling hopes to find in the reply.
+pub fn hopes(feeling: Feeling) -> List<Feeling> {
+  match feeling {
+    :wonder => [:gladness, :sorrow, :longing]
+    :gladness => [:gladness, :wonder, :longing]
+    :sorrow => [:comfort, :promise]
+    :comfort => [:gladness, :wonder]
+    :doubt => [:comfort, :apology, :promise]
+    :apology => [:comfort, :gladness]
+    :longing => [:longing, :promise]
+    :promise => [:gladness, :longing, :promise]
+    :parting => [:sorrow, :apology]
+  }
+}
+
+table stings(theirs: Feeling, yours: Feeling) -> Bool {
+  _                                | :parting  => true
+  :sorrow or :doubt                | :gladness => true
+  :apology or :longing or :promise | :doubt    => true
+  _                                | _         => false
+}
+
+// How well a reply suits the feeling that the stranger ended on.
+pub table Fit    | worth: Int {
+  met_wordlessly | 3
+  met            | 2
+  missed         | 0
+  stung          | -2
+}
+
+// A reply is attentive if it echoes or turns at least one of the stranger's images.
+pub data Reception { is_attentive: Bool, fit: Fit }
+
+// `earlier` ends with the stranger's poem that is being replied to.
+pub fn reception(earlier: [Poem], reply: Poem) -> Reception {
+  theirs = earlier.last() else panic("the stranger always writes first")
+  is_attentive = images_in(theirs).any(image => images_in(reply).has(image))
+  asked = last_feeling(earlier[..earlier.size - 1], theirs)
+  fit = if asked is some(feeling) { fit_of(earlier, reply, feeling) } else { :missed }
+  Reception { is_attentive, fit }
+}
+
+// A reply that gives what was hoped for is forgiven whatever else it says, except for parting.
+fn fit_of(earlier: [Poem], reply: Poem, asked: Feeling) -> Fit {
+  said = Feeling.all.filter(feeling => says(earlier, reply, feeling))
+  if said.any(feeling => hopes(asked).has(feeling)) and not said.has(:parting) {
+    return if is_wordless(reply) { :met_wordlessly } else { :met }
+  }
+
+  if said.any(feeling => stings(asked, feeling)) { :stung } else { :missed }
+}
+
+pub fn Reception.move(self, closeness: Closeness) -> Closeness {
+  // A reply that is both attentive and kind never drives the stranger away.
+  claim if @is_attentive and @fit != :stung { result >= closeness and result > 0 }
+
+  attention = if @is_attentive { 1 } else { -1 }
+  (closeness + attention + @fit.worth).clamp(0, whole_bow)
+}
