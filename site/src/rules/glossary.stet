@@ -14,6 +14,15 @@ pub fn pairing_of(subjects: [Subject]) -> Pairing? {
   claim (result is not none)
     == (subjects.any(it => it is :image(_)) and subjects.any(it => it is :feeling(_)))
 
+  // An image that comes just before a poem's first plain feeling takes that feeling.
+  claim every at in 1..subjects.size {
+    if subjects[at - 1] is :image(image)
+        and subjects[at] is :feeling(feeling)
+        and not subjects[..at].any(it => it is :feeling(_)) {
+      result == Pairing { image, feeling }
+    }
+  }
+
   at = try subjects.find_where(it => it is :feeling(_))
   before = subjects[..at].find_last_where(it => it is :image(_))
   beside = before else try subjects.find_where(it => it is :image(_))
