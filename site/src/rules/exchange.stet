@@ -1,0 +1,183 @@
+// A whole correspondence. The stranger's poems are at even places, and yours are at odd ones.
+import json { Json }
+import random { Rng }
+import ./closeness { Closeness, first_closeness, mood, reception, whole_bow }
+import ./compose { compose, compose_invitation, word_for }
+import ./glossary { images_for }
+import ./phrase { Feeling, Image }
+import ./poem { Pattern, Poem }
+import ./reading { Message, message, says }
+import ./stranger { Stranger, answer, confidences, nights }
+
+pub type Walker = you | stranger
+pub Walker is Json
+
+pub data Meeting { place: Image, hour: Image, proposer: Walker }
+pub Meeting is Json
+
+// You said goodbye, the stranger lost heart, or the nights ran out.
+pub type Farewell = chosen | estranged | moonset
+pub Farewell is Json
+
+pub type Ending = meeting(Meeting) | farewell(Farewell)
+pub Ending is Json
+
+pub type Refusal = has_ended | breaks_pattern
+
+pub type Exchange {
+  pub readonly stranger: Stranger,
+  pub readonly pattern: Pattern,
+  pub readonly seed: u32,
+  pub readonly poems: List<Poem>,
+  pub readonly closeness: Closeness,
+  pub readonly ending: Ending?,
+}
+  // Every poem keeps the chosen pattern.
+  claim every poem in @poems { poem.keeps(@pattern) }
+  // The stranger has always written last, and the last night ends the exchange.
+  claim @poems.size % 2 == 1 and @poems.size <= 2 * nights + 1
+  claim @ending is not none or @poems.size < 2 * nights
+
+pub Exchange is Json
+
+pub fn Exchange.new(stranger: Stranger, pattern: Pattern, seed: u32) -> Exchange {
+  claim result.pattern == pattern and result.poems.size == 1 and result.ending is none
+
+  var rng = random.stream(seed, 0)
+  first = compose([], pattern, confidences(stranger)[0], none, edit rng)
+  Exchange { stranger, pattern, seed, poems: [first], closeness: first_closeness, ending: none }
+}
+
+pub fn author(place: Int) -> Walker {
+  if place % 2 == 0 { :stranger } else { :you }
+}
+
+// Nights count from one. The stranger's answer on the night after the last has no reply.
+pub fn night_of(place: Int) -> Int { place / 2 + 1 }
+
+pub fn Exchange.night(self) -> Int { night_of(@poems.size - 1) }
+
+pub fn Exchange.latest(self) -> Poem { @poems[@poems.size - 1] }
+
+pub fn Exchange.latest_message(self) -> Message { message(@poems[..@poems.size - 1], @latest()) }
+
+// Leaves your poem under the stone, and takes the stranger's answer from there.
+pub fn Exchange.reply(edit self, poem: Poem) {
+  claim succeeds == (old @ending is none and poem.keeps(@pattern))
+  claim if fails { identical(self, old self) }
+  claim @pattern == old @pattern
+
+  // What was written stays written.
+  claim if succeeds { @poems == old @poems + [poem, @latest()] }
+
+  // The stranger reads your poem by the history of its images, and their poem says the answer.
+  claim if succeeds {
+    says(
+      @poems[..@poems.size - 1],
+      @latest(),
+      answer(message(old @poems, poem), mood(old @closeness)),
+    )
+  }
+
+  // An invitation is accepted once the bow is whole.
+  claim if succeeds and message(old @poems, poem) is :invitation(_, _) {
+    (@ending is some(:meeting(_))) == (old @closeness == whole_bow)
+  }
+
+  // Nobody meets unless one of them proposed it without plain words, or after saying goodbye.
+  claim if succeeds and @ending is some(:meeting(_)) {
+    (message(old @poems, poem) is :invitation(_, _) or old @latest_message() is :invitation(_, _))
+      and message(old @poems, poem) is not :goodbye
+  }
+
+  // The stranger never leaves without saying so.
+  claim if succeeds and @ending is some(:farewell(_)) {
+    says(@poems[..@poems.size - 1], @latest(), :parting)
+  }
+
+  if @ending is not none { fail Refusal.has_ended }
+  if not poem.keeps(@pattern) { fail Refusal.breaks_pattern }
+
+  heard = message(@poems, poem)
+  closeness = reception(@poems, poem).move(@closeness)
+  ending = @ending_after(heard, closeness)
+  var poems = @poems + [poem]
+  theirs = @write_back(poems, heard, closeness, ending)
+  poems.push(theirs)
+
+  @poems = poems
+  @closeness = if ending is some(:meeting(_)) { whole_bow } else { closeness }
+  @ending = ending
+}
+
+fn Exchange.ending_after(self, heard: Message, closeness: Closeness) -> Ending? {
+  invited = @latest_message()
+  if heard is :invitation(place, hour) and @closeness == whole_bow {
+    proposer: Walker = if invited is :invitation(_, _) { :stranger } else { :you }
+    return :meeting(Meeting { place, hour, proposer })
+  }
+
+  if invited is :invitation(place, hour) and heard is :feeling(:promise) {
+    return :meeting(Meeting { place, hour, proposer: :stranger })
+  }
+
+  if heard is :goodbye { return :farewell(:chosen) }
+  if closeness == 0 { return :farewell(:estranged) }
+  if @night() == nights { :farewell(:moonset) } else { none }
+}
+
+// `poems` ends with the poem that was heard, and `closeness` is what that poem has brought about.
+fn Exchange.write_back(
+  self,
+  poems: [Poem],
+  heard: Message,
+  closeness: Closeness,
+  ending: Ending?,
+) -> Poem {
+  claim result.keeps(@pattern)
+  claim says(poems, result, answer(heard, mood(@closeness)))
+  claim if ending is some(:farewell(_)) { says(poems, result, :parting) }
+
+  var rng = random.stream(@seed, @night())
+  reply = answer(heard, mood(@closeness))
+
+  // The stranger waits a night after the bow is whole, so that you have the first chance to ask.
+  is_ready = @closeness == whole_bow and closeness == whole_bow and ending is none
+  is_accepting = heard is :invitation(_, _) and ending is some(:meeting(_))
+  if (is_ready or is_accepting) and invite(poems, @pattern, reply, edit rng) is some(poem) {
+    return poem
+  }
+
+  own: Feeling? = match ending {
+    some(:meeting(_)) => :gladness
+    some(:farewell(_)) => :parting
+    none => @confidence(poems, reply, closeness)
+  }
+
+  compose(poems, @pattern, reply, own, edit rng)
+}
+
+// Returns none while the glossary lacks an image for the answer, for promise or for longing.
+fn invite(poems: [Poem], pattern: Pattern, reply: Feeling, edit rng: Rng) -> Poem? {
+  claim if result is some(poem) { poem.keeps(pattern) and says(poems, poem, reply) }
+
+  word = try word_for(poems, reply, edit rng)
+  place = try word_for(poems, :promise, edit rng)
+  hour = try word_for(poems, :longing, edit rng)
+  compose_invitation(poems, pattern, word, place, hour, edit rng)
+}
+
+// Returns what the stranger would like to add to their answer.
+fn Exchange.confidence(self, poems: [Poem], reply: Feeling, closeness: Closeness) -> Feeling? {
+  if closeness == whole_bow {
+    needed = [Feeling.longing, Feeling.promise].first_where(it => images_for(poems, it).is_empty())
+    if needed is not none { return needed }
+  }
+
+  on_their_mind = confidences(@stranger)[@night()]
+  is_uneasy = closeness < @closeness or (on_their_mind == :longing and mood(closeness) == :wary)
+  own: Feeling = if is_uneasy { :doubt } else { on_their_mind }
+
+  // A promise and a longing together would be an invitation, and they aren't ready for that.
+  if own == reply or (own == :longing and reply == :promise) { none } else { own }
+}

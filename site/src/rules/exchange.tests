@@ -1,0 +1,138 @@
+import ./closeness { hopes }
+import ./glossary { meaning }
+import ./phrase { Subject }
+import ./reading { images_in, last_feeling }
+import ./samples { haiku, poem_on }
+
+// Sets up the middle of an exchange, which ends with the stranger's poem.
+fn midway(history: [Str], closeness: Closeness = 5) -> Exchange {
+  poems = history.map(it => haiku(it))
+  Exchange { stranger: :baker, pattern: :haiku, seed: 7, poems, closeness, ending: none }
+}
+
+fn with_both_words(closeness: Closeness) -> Exchange {
+  midway(["bell - longing", "pine - promise", "fox - gladness"], closeness: closeness)
+}
+
+fn Exchange.latest_says(self) -> List<Feeling> {
+  Feeling.all.filter(feeling => says(@poems[..@poems.size - 1], @latest(), feeling))
+}
+
+test "one poem gets different answers after different histories" {
+  for (history, expected) in [
+    ("heron - apology", Feeling.comfort),
+    ("heron - comfort", Feeling.gladness),
+    ("heron - doubt", Feeling.apology),
+    ("heron - -", Feeling.wonder),
+  ] {
+    var exchange = midway([history])
+    exchange.reply(haiku("- heron -"))
+    expect exchange.latest_message() == :feeling(expected)
+  }
+}
+
+test "a poem in another pattern is refused" {
+  var exchange = Exchange(:nurse, :katauta, 1)
+  expect exchange.reply(haiku("- heron -")) fails Refusal.breaks_pattern
+  expect exchange.reply(Poem {}) fails Refusal.breaks_pattern
+}
+
+test "an invitation is accepted in your own images, and then nothing more can be left" {
+  var exchange = with_both_words(whole_bow)
+  exchange.reply(haiku("pine - bell"))
+  expect exchange.ending == Ending.meeting(Meeting { place: :pine, hour: :bell, proposer: :you })
+  expect exchange.latest_message() == :invitation(:pine, :bell)
+  expect exchange.reply(haiku("- - -")) fails Refusal.has_ended
+}
+
+test "an invitation that comes too soon is met with doubt" {
+  var exchange = with_both_words(whole_bow - 1)
+  exchange.reply(haiku("fox pine bell"))
+  expect exchange.ending is none and exchange.latest_says().has(:doubt)
+}
+
+test "the stranger asks if you don't, and a promise says yes" {
+  var exchange = with_both_words(whole_bow)
+  exchange.reply(haiku("- fox -"))
+  expect exchange.ending is none and exchange.latest_message() == :invitation(:pine, :bell)
+
+  var hesitant = copy exchange
+  hesitant.reply(haiku("pine moth doubt"))
+  expect hesitant.ending is none
+
+  exchange.reply(haiku("- pine -"))
+  expect exchange.ending
+    == Ending.meeting(Meeting { place: :pine, hour: :bell, proposer: :stranger })
+}
+
+test "parting is a warning in plain words, and a farewell as an image alone" {
+  var exchange = with_both_words(10)
+  exchange.reply(haiku("fox boat parting"))
+  expect exchange.ending is none
+  exchange.reply(haiku("- boat -"))
+  expect exchange.ending == Ending.farewell(:chosen)
+  expect exchange.latest_says().has(:sorrow)
+}
+
+test "a stranger who is ignored three times leaves" (stranger: Stranger, seed: u32) {
+  var exchange = Exchange(stranger, :haiku, seed)
+  for _ in 0..3 { exchange.reply(haiku("- - -")) }
+  expect exchange.ending == Ending.farewell(:estranged)
+}
+
+test "echoes alone last until the ninth night" {
+  var exchange = midway(["heron - sorrow"])
+  while exchange.ending is none { exchange.reply(haiku("heron - sorrow")) }
+  expect exchange.ending == Ending.farewell(:moonset) and exchange.poems.size == 19
+}
+
+// Writes as a thoughtful player would: echo them, give what they hope for, and ask when it's time.
+fn thoughtful_reply(exchange: Exchange) -> Poem {
+  poems = exchange.poems
+  echo = Subject.image(images_in(exchange.latest())[0])
+  if exchange.closeness == whole_bow
+      and images_for(poems, :promise).first() is some(place)
+      and images_for(poems, :longing).first() is some(hour) {
+    return poem_on([:scenery, :image(hour), :image(place)], exchange.pattern)
+  }
+
+  asked = last_feeling(poems[..poems.size - 1], exchange.latest()) else panic("they said nothing")
+  hoped = hopes(asked).last() else panic("they hope for nothing")
+  if images_for(poems, hoped).first() is some(word) {
+    return poem_on([echo, :scenery, :image(word)], exchange.pattern)
+  }
+
+  spare = Image.all.first_where(image => meaning(poems, image) is none) else Image.heron
+  poem_on([echo, :image(spare), :feeling(hoped)], exchange.pattern)
+}
+
+test "a thoughtful player always comes to a meeting, with nights to spare" (
+  stranger: Stranger,
+  pattern: Pattern,
+  seed: u32,
+) {
+  var exchange = Exchange(stranger, pattern, seed)
+  while exchange.ending is none { exchange.reply(thoughtful_reply(exchange)) }
+  expect exchange.ending is some(:meeting(_))
+  expect 5 <= exchange.night() <= nights
+}
+
+// A turn of none is played thoughtfully, so that the exchange often gets far.
+test "the stranger never invites or says goodbye by accident" (
+  stranger: Stranger,
+  pattern: Pattern,
+  seed: u32,
+  turns: [[Subject; 3]?; nights],
+) {
+  var exchange = Exchange(stranger, pattern, seed)
+  for turn in turns {
+    exchange.reply(if turn is some(it) { poem_on(it, pattern) } else { thoughtful_reply(exchange) })
+    if exchange.ending is not none { break }
+    expect exchange.latest_message() is :feeling(_) | :invitation(_, _)
+    expect exchange.latest_message() is not :invitation(_, _) or exchange.closeness == whole_bow
+    expect not exchange.latest_says().has(:parting)
+  }
+
+  expect exchange.ending is not none
+  expect json.decode<Exchange>(json.encode(exchange)) == exchange
+}
