@@ -1,0 +1,82 @@
+// An exchange together with the reply that you are putting together.
+import json { Json }
+import ./exchange { Exchange }
+import ./phrase { Phrase }
+import ./poem { LineNumber, Poem, syllables }
+import ./reading { is_wordless }
+
+// `line` is the line that you are working on.
+pub type Desk {
+  pub readonly exchange: Exchange,
+  pub readonly draft: Poem = Poem {},
+  pub readonly line: LineNumber = 0,
+}
+  // No line of a draft ever runs over.
+  claim every line in 0..3 {
+    syllables(@draft.lines[line]) <= @exchange.pattern.beats[line]
+  }
+
+pub Desk is Json
+
+pub fn Desk.new(take exchange: Exchange) -> Desk { Desk { exchange } }
+
+// Returns how many more syllables a line needs.
+pub fn Desk.room(self, line: LineNumber) -> Int {
+  @exchange.pattern.beats[line] - syllables(@draft.lines[line])
+}
+
+pub fn Desk.is_finished(self) -> Bool { @draft.keeps(@exchange.pattern) }
+
+// Finds a line with this much room. It tries the current line first, and then goes on round.
+fn Desk.line_with_room(self, size: Int) -> LineNumber? {
+  claim if result is some(line) { @room(line) >= size }
+  claim if result is none {
+    every line in 0..3 { @room(line) < size }
+  }
+
+  order: [LineNumber; 3] = [@line, (@line + 1) % 3, (@line + 2) % 3]
+  order.first_where(line => @room(line) >= size)
+}
+
+// A poem has at most one plain feeling. Anything more has to be said by images.
+pub fn Desk.can_add(self, phrase: Phrase) -> Bool {
+  is_second_feeling = phrase.subject is :feeling(_) and not is_wordless(@draft)
+  @exchange.ending is none
+    and not is_second_feeling
+    and @line_with_room(phrase.syllables) is not none
+}
+
+pub fn Desk.add(edit self, phrase: Phrase) {
+  if not @can_add(phrase) { return }
+  line = @line_with_room(phrase.syllables) else return
+  @draft.lines[line].push(phrase)
+  @line = line
+  @line = @line_with_room(1) else line
+}
+
+// Does nothing if the phrase has gone already, as it may have in another tab.
+pub fn Desk.take_back(edit self, line: LineNumber, at: Int) {
+  if not (0 <= at < @draft.lines[line].size) { return }
+  @draft.lines[line].remove(at)
+  @line = line
+}
+
+pub fn Desk.choose_line(edit self, line: LineNumber) { @line = line }
+
+pub fn Desk.clear(edit self) {
+  @draft = Poem {}
+  @line = 0
+}
+
+// Leaves the draft under the stone. One that isn't finished stays on the desk.
+pub fn Desk.send(edit self) {
+  spec is_ready = old @is_finished() and old @exchange.ending is none
+  claim if is_ready {
+    @exchange.poems == old @exchange.poems + [old @draft, @exchange.latest()]
+  }
+
+  claim if not is_ready { identical(self, old self) }
+
+  @exchange.reply(@draft) catch _ { return }
+  @clear()
+}
