@@ -37,6 +37,23 @@ h1, h2, h3 { font-weight: 400; letter-spacing: 0 }
   stroke-linejoin: round;
 }
 
+/* A slip of paper, for one poem. */
+.slip {
+  padding: 0.8rem 1.2rem 0.9rem;
+  border-radius: 2px;
+  background: linear-gradient(100deg, #fff4, transparent 49.6%, #0000000a 50%, transparent 62%), var(--paper);
+  box-shadow: 0 0.5rem 1.6rem #0008;
+  color: var(--ink);
+}
+
+.slip h2 {
+  margin-bottom: 0.3rem;
+  font-size: 0.72rem;
+  letter-spacing: 0.14em;
+  text-transform: uppercase;
+  color: var(--faded-ink);
+}
+
 /* The picture hangs like a scroll beside the page, or above it on a narrow screen. */
 .night {
   display: grid;

@@ -1,11 +1,20 @@
 import site
+import ./views/night { Night }
 import ./views/scene { Scene }
+import ./views/welcome { Welcome }
+import ./walk
 
 const config = site.Config { base: "./" }
 
 view Page() {
   <div class="night dark">
-    <div class="picture"><Scene/></div>
-    <main><h1>"Poems Left at the Waterfall"</h1></main>
+    <div class="picture"><Scene exchange={walk.desk?.exchange}/></div>
+    <main>
+      if walk.desk is some(desk) {
+        <Night key={(desk.exchange.seed, desk.exchange.night())} desk={desk}/>
+      } else {
+        <Welcome/>
+      }
+    </main>
   </div>
 }

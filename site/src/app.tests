@@ -1,5 +1,14 @@
 import test_tabs { css, open_tab }
 
-test "the page has its title" with test_tabs {
-  expect open_tab("/").texts(css("h1")) == ["Poems Left at the Waterfall"]
+with test_tabs
+
+test "lifting the stone finds a poem, which is still there after a reload" {
+  tab = open_tab("/")
+  expect tab.texts(css("h1")) == ["Poems Left at the Waterfall"]
+  tab.click("Lift the stone")
+  expect tab.texts(css("h1")) == ["The first night"]
+  lines = tab.texts(css(".letter .verse p"))
+  expect lines.size == 3
+  tab.reload()
+  expect tab.texts(css(".letter .verse p")) == lines
 }

@@ -6,7 +6,7 @@
   stroke-width: 6.4;
   opacity: 0.58;
   filter: blur(3px);
-  mask-image: linear-gradient(#000 80%, transparent);
+  mask: linear-gradient(#000 62%, transparent 70%) view-box;
   transition: opacity 2s;
 }
 

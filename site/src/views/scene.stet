@@ -1,12 +1,17 @@
 // The waterfall, with the moon of this night and as much of the moonbow as you have earned.
 import ../rules/closeness { Closeness, whole_bow }
+import ../rules/exchange { Exchange }
 import ./landscape { Bank, Gorge, Paints, Pool, Sky }
 
 const full_moon_night = 5
 const moon_radius = 34.0
 const bow_colors: [Literal] = ["#ff9d9d", "#ffc58f", "#fff0a3", "#a8efb9", "#93d0ff", "#c0a6ff"]
 
-pub view Scene(night: Int = full_moon_night, closeness: Closeness = whole_bow) {
+// Before an exchange begins, the picture shows the waterfall at its best.
+pub view Scene(exchange: Exchange?) {
+  night = exchange?.night() else full_moon_night
+  closeness: Closeness = exchange?.closeness else whole_bow
+
   <svg
     class="scene"
     viewBox="0 0 600 1000"

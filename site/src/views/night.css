@@ -1,0 +1,17 @@
+.evening { display: grid; grid-template-columns: minmax(0, 1fr); gap: 0.9rem }
+
+header { display: flex; flex-wrap: wrap; align-items: start; justify-content: space-between; gap: 0.5rem 1rem }
+h1 { font-size: 1.7rem; line-height: 1.15; outline: none }
+hgroup p { margin: 0; font-style: italic; color: var(--dim) }
+
+/* Each paper has its notes beneath it, and the two papers are side by side if there is room. */
+.papers {
+  display: grid;
+  grid-auto-flow: column;
+  grid-template: auto minmax(8.4rem, auto) / minmax(0, 1fr) minmax(0, 1.12fr);
+  gap: 0.7rem 1.3rem;
+}
+
+@media (max-width: 720px) {
+  .papers { display: flex; flex-direction: column }
+}
