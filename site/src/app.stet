@@ -7,7 +7,7 @@ import ./walk
 const config = site.Config { base: "./" }
 
 view Page() {
-  <div class="night dark">
+  <div id="top" class="night dark">
     <div class="picture"><Scene exchange={walk.desk?.exchange}/></div>
     <main>
       if walk.desk is some(desk) {

@@ -1,7 +1,8 @@
 // The page's state. It is saved after every change, and is the same in every tab.
 import storage
 import ./rules/keepsakes { Keepsakes }
-import ./rules/poem { Pattern }
+import ./rules/phrase { Phrase }
+import ./rules/poem { LineNumber, Pattern }
 
 live saved = storage.slot("waterfall", Keepsakes {})
 
@@ -10,4 +11,35 @@ pub live desk = @saved.value.desk
 pub fn begin(pattern: Pattern) {
   seed = u32.wrap(Random.below(1 << 32))
   @saved.change(it => it.begin(pattern, seed))
+  show_top()
+}
+
+pub fn add(phrase: Phrase) {
+  @saved.change(it => if edit it.desk is some(desk) { desk.add(phrase) })
+}
+
+pub fn take_back(line: LineNumber, at: Int) {
+  @saved.change(it => if edit it.desk is some(desk) { desk.take_back(line, at) })
+}
+
+pub fn choose_line(line: LineNumber) {
+  @saved.change(it => if edit it.desk is some(desk) { desk.choose_line(line) })
+}
+
+pub fn clear() {
+  @saved.change(it => if edit it.desk is some(desk) { desk.clear() })
+}
+
+pub fn send() {
+  @saved.change(it => if edit it.desk is some(desk) { desk.send() })
+  show_top()
+}
+
+// A new screen is read from its top, whether by eye or by a screen reader.
+action show_top() {
+  restart if running
+
+  await next_draw()
+  Window.focus("heading")
+  Window.scroll_to("top")
 }

@@ -1,18 +1,33 @@
 // One night at the stone.
 import ../prose { night_title, traces }
 import ../rules/desk { Desk }
+import ../rules/phrase { Subject }
+import ../rules/reading { images_in }
+import ../walk
+import ./draft { Draft }
 import ./letter { Letter }
+import ./tray { Tray }
 
 pub view Night(desk: Desk) {
   live exchange = desk.exchange
+  var subject = Subject.image(images_in(desk.exchange.latest()).first() else :heron)
 
   <div class="evening">
     <header>
       <hgroup>
-        <h1>{night_title(@exchange.night())}</h1>
+        <h1 id="heading" tabindex="-1">{night_title(@exchange.night())}</h1>
         <p>{traces(@exchange.stranger)[@exchange.night() - 1]}</p>
       </hgroup>
     </header>
-    <div class="papers"><Letter exchange={@exchange}/></div>
+    <div class="papers">
+      <Letter exchange={@exchange}/>
+      <Draft desk={desk}/>
+    </div>
+    <Tray desk={desk} subject={edit @subject}/>
+    <footer>
+      <button class="primary" disabled={not desk.is_finished()} on.click={walk.send()}>
+        "Leave it under the stone"
+      </button>
+    </footer>
   </div>
 }

@@ -1,0 +1,39 @@
+// Steps that the page tests share.
+import json
+import test_tabs { BrowserTab, css, open_tab }
+import ./rules/phrasebook { all_subjects, phrases_about }
+import ./rules/samples { haiku }
+
+// Opens the page in the middle of an exchange of haiku, which ends with the stranger's poem.
+pub fn open_midway(history: [Str], closeness: Int = 5) -> BrowserTab {
+  poems = json.encode(history.map(names => haiku(names)))
+  exchange = `{"stranger":"baker","pattern":"haiku","seed":7,"poems":`
+    + poems
+    + `,"closeness":`
+    + "{closeness}\}"
+
+  tab = open_tab("/")
+  tab.store(:local, "waterfall", `{"desk":{"exchange":` + exchange + "\}\}")
+  tab.reload()
+  tab
+}
+
+// Finds each phrase under its own tab, and presses it.
+pub fn write(tab: BrowserTab, texts: [Str]) {
+  known = all_subjects().flat_map(subject => phrases_about(subject))
+  for text in texts {
+    phrase = known.first_where(it => it.text == text) else panic("there is no phrase {text}")
+    place = all_subjects().find(phrase.subject) else panic("its subject has no tab")
+    tab.click(css("[role=tab]:nth-child({place + 1})"))
+    tab.click("{text}, {phrase.syllables.with_noun("syllable", "syllables")}")
+  }
+}
+
+pub fn send(tab: BrowserTab, texts: [Str]) {
+  write(tab, texts)
+  tab.click("Leave it under the stone")
+}
+
+pub fn draft_lines(tab: BrowserTab) -> List<Text> {
+  [1, 2, 3].map(line => tab.texts(css(".line:nth-of-type({line}) .placed")).join(" "))
+}

@@ -1,0 +1,43 @@
+.draft { display: contents }
+.slip { outline: none }
+header { display: flex; align-items: start; justify-content: space-between }
+header button { min-height: 0; font-size: 0.8rem; line-height: 1; color: var(--faded-ink) }
+
+.line {
+  display: flex;
+  flex-wrap: wrap;
+  align-items: center;
+  column-gap: 0.3em;
+  min-height: 2.5rem;
+  font-size: 1.3rem;
+  box-shadow: 0 1px #26263722;
+}
+
+.line.current { box-shadow: 0 2px var(--image-ink) }
+
+.placed { width: auto; padding: 0; border-radius: 2px; font: inherit; color: inherit; cursor: pointer }
+.placed:hover { text-decoration: line-through 1px; background: none }
+
+.measure {
+  display: flex;
+  flex: 1;
+  align-items: center;
+  justify-content: end;
+  gap: 4px;
+  width: auto;
+  min-width: max-content;
+  min-height: 2.2rem;
+  padding: 0 2px;
+  cursor: text;
+}
+
+.drop {
+  width: 8px;
+  height: 8px;
+  border: 1px solid var(--faded-ink);
+  border-radius: 0 50% 50% 50%;
+  rotate: 45deg;
+  transition: background 0.3s;
+}
+
+.drop.filled { border-color: var(--image-ink); background: var(--image-ink) }

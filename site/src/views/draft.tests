@@ -1,0 +1,72 @@
+import test_tabs { css, open_tab }
+import ../playing { draft_lines, open_midway, send, write }
+
+with test_tabs
+
+const leave = "Leave it under the stone"
+
+test "a reply can be left only when every line has its syllables" {
+  tab = open_midway(["moth heron sorrow"])
+  write(tab, ["gray heron", "at dusk", "a pine", "you are not alone", "under the stone"])
+  expect draft_lines(tab) == ["gray heron at dusk", "a pine you are not alone", "under the stone"]
+  expect tab.is_visible("Line 3: 4 of 5 syllables") and tab.count(css(".drop.filled")) == 16
+  expect tab.is_disabled(leave)
+
+  send(tab, ["still"])
+  expect tab.texts(css("h1")) == ["The second night"] and tab.is_focused(css("h1"))
+  expect draft_lines(tab) == ["", "", ""] and tab.is_disabled(leave)
+}
+
+test "the chosen pattern sets the length of each line" {
+  tab = open_tab("/")
+  tab.click("Whisper, 3–5–3")
+  tab.click("Lift the stone")
+  expect tab.is_visible("Line 1: 0 of 3 syllables") and tab.is_visible("Line 2: 0 of 5 syllables")
+  expect tab.count(css(".drop")) == 11
+  expect tab.count(css(".phrase[aria-disabled=true]")) == 3
+}
+
+test "a phrase goes on the line that you choose, and can be taken back" {
+  tab = open_midway(["moth heron sorrow"])
+  tab.click("Line 3: 0 of 5 syllables")
+  write(tab, ["a fox", "in the spray", "a bell"])
+  expect draft_lines(tab) == ["a bell", "", "a fox in the spray"]
+
+  tab.click("Take back “a fox”")
+  write(tab, ["again"])
+  expect draft_lines(tab) == ["a bell", "", "in the spray again"]
+  tab.click("Clear")
+  expect draft_lines(tab) == ["", "", ""]
+}
+
+test "the tray says why nothing can be added" {
+  tab = open_midway(["moth heron sorrow"])
+  write(tab, ["I am sorry, friend"])
+  expect tab.texts(css(".obstacle"))
+    == ["A reply says only one feeling plainly. Let images say the rest."]
+
+  write(tab, ["a heron in the shallows", "the heron lifts"])
+  expect tab.has_text(css(".obstacle"), "None of these fits")
+  write(tab, ["now"])
+  expect tab.has_text(css(".obstacle"), "Your poem is full")
+}
+
+test "each image's tab shows what it means now" {
+  tab = open_midway(["heron - doubt", "fox - wonder", "moth heron sorrow"])
+  expect tab.texts(css(".meaningful .name")) == ["heron", "fox"]
+  expect tab.texts(css(".meaningful small")) == ["sorrow", "wonder"]
+}
+
+test "a half-written reply outlasts a reload, and two tabs work on the same one" {
+  tab = open_midway(["moth heron sorrow"])
+  write(tab, ["gray heron"])
+  tab.reload()
+  other = open_tab("/")
+  write(other, ["at dusk", "the pine combs mist from the air"])
+  write(tab, ["you are not alone"])
+  expect draft_lines(other)
+    == ["gray heron at dusk", "the pine combs mist from the air", "you are not alone"]
+
+  other.click(leave)
+  expect tab.texts(css("h1")) == ["The second night"] and tab.is_disabled(leave)
+}

@@ -1,0 +1,64 @@
+.tray { padding: 0.6rem; border: 1px solid var(--haze); border-radius: 10px; background: #111934 }
+
+/* The ten images make one row, and the feelings and small words make another. */
+.tray :global([role="tablist"]) {
+  display: grid;
+  grid-template-columns: repeat(10, minmax(0, 1fr));
+  gap: 3px;
+  margin: 0;
+  padding: 0 0 0.5rem;
+  overflow: visible;
+  border: 0;
+  border-bottom: 1px solid var(--haze);
+  box-shadow: none;
+}
+
+.tray :global([role="tab"]) {
+  justify-content: center;
+  height: auto;
+  min-height: 2rem;
+  margin: 0;
+  padding: 0.25rem 0;
+  border: 0;
+  border-radius: var(--radius);
+  box-shadow: none;
+  font-size: 0.88rem;
+  font-weight: 400;
+  white-space: nowrap;
+  color: var(--dim);
+}
+
+.tray :global([role="tab"]:hover) { background: var(--dusk) }
+.tray :global([role="tab"][aria-selected="true"]) { background: var(--haze); color: #fff }
+.tray :global([role="tabpanel"]) { min-height: 6.6rem; margin: 0; padding: 0.6rem 0 0 }
+
+.image { display: grid; justify-items: center; line-height: 1.15 }
+.image small { min-height: 1.15em; font-size: 0.8rem; font-style: italic; color: var(--gold) }
+.meaningful :global(.glyph) { color: var(--gold) }
+.feeling { font-style: italic; color: #f3b3a6 }
+
+.phrases { display: flex; flex-wrap: wrap; gap: 0.35rem }
+
+.phrase {
+  gap: 0.45rem;
+  height: auto;
+  min-height: 2.1rem;
+  padding: 0.2rem 0.6rem;
+  border: 0;
+  border-radius: 2px;
+  background: var(--paper);
+  font-size: 0.98rem;
+  font-weight: 400;
+  color: var(--ink);
+}
+
+.phrase small { font-size: 0.72rem; color: var(--faded-ink) }
+.phrase:hover { background: #fff }
+.phrase[aria-disabled="true"] { background: var(--paper); opacity: 0.3; cursor: default }
+
+.obstacle { margin: 0.3rem 0 0; font-size: 0.88rem; color: var(--dim) }
+
+@media (max-width: 720px) {
+  .tray :global([role="tablist"]) { grid-template-columns: repeat(5, minmax(0, 1fr)) }
+  .tray :global([role="tab"]) { min-height: 2.3rem; font-size: 0.84rem }
+}
