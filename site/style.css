@@ -41,7 +41,7 @@ h1, h2, h3 { font-weight: 400; letter-spacing: 0 }
 .slip {
   padding: 0.8rem 1.2rem 0.9rem;
   border-radius: 2px;
-  background: linear-gradient(100deg, #fff4, transparent 49.6%, #0000000a 50%, transparent 62%), var(--paper);
+  background: linear-gradient(to right, #fff3, transparent 49.8%, #00000007 50%, transparent 58%), var(--paper);
   box-shadow: 0 0.5rem 1.6rem #0008;
   color: var(--ink);
 }
@@ -53,6 +53,10 @@ h1, h2, h3 { font-weight: 400; letter-spacing: 0 }
   text-transform: uppercase;
   color: var(--faded-ink);
 }
+
+/* The notes beneath a slip. */
+.margin { font-size: 0.9rem; line-height: 1.35; color: var(--dim) }
+.margin p { margin: 0; line-height: inherit }
 
 /* The picture hangs like a scroll beside the page, or above it on a narrow screen. */
 .night {
@@ -67,8 +71,9 @@ h1, h2, h3 { font-weight: 400; letter-spacing: 0 }
   position: sticky;
   top: 0;
   height: 100dvh;
-  mask-image: linear-gradient(to right, #000 90%, transparent);
 }
+
+.picture > svg { mask-image: linear-gradient(to right, #000 90%, transparent) }
 
 .night > main {
   display: grid;
@@ -82,13 +87,17 @@ h1, h2, h3 { font-weight: 400; letter-spacing: 0 }
 @media (max-width: 1020px) {
   .night { grid-template-columns: minmax(0, 1fr); align-content: start }
 
-  .picture {
-    position: static;
-    height: auto;
+  .picture { position: static; height: auto }
+
+  .picture > svg {
     width: min(100%, 26rem);
+    height: auto;
     aspect-ratio: 6 / 7.4;
-    margin: 0 auto -2.5rem;
-    mask-image: linear-gradient(#000 88%, transparent);
+    margin-inline: auto;
+    mask-image:
+      linear-gradient(transparent, #000 6%, #000 88%, transparent),
+      linear-gradient(to right, transparent, #000 8%, #000 92%, transparent);
+    mask-composite: intersect;
   }
 
   .night > main { position: relative; padding: 0 1rem 2rem }

@@ -1,5 +1,6 @@
 import site
 import ./views/night { Night }
+import ./views/progress { Progress }
 import ./views/scene { Scene }
 import ./views/welcome { Welcome }
 import ./walk
@@ -8,7 +9,12 @@ const config = site.Config { base: "./" }
 
 view Page() {
   <div id="top" class="night dark">
-    <div class="picture"><Scene exchange={walk.desk?.exchange}/></div>
+    <div class="picture">
+      <Scene exchange={walk.desk?.exchange}/>
+      if walk.desk is some(desk) and desk.exchange.ending is none {
+        <Progress exchange={desk.exchange}/>
+      }
+    </div>
     <main>
       if walk.desk is some(desk) {
         <Night key={(desk.exchange.seed, desk.exchange.night())} desk={desk}/>

@@ -61,6 +61,13 @@ pub fn Exchange.latest(self) -> Poem { @poems[@poems.size - 1] }
 
 pub fn Exchange.latest_message(self) -> Message { message(@poems[..@poems.size - 1], @latest()) }
 
+// Returns your latest poem, and those that came before it.
+pub fn Exchange.your_latest(self) -> ([Poem], Poem) {
+  require @poems.size >= 3
+
+  (@poems[..@poems.size - 2], @poems[@poems.size - 2])
+}
+
 // Leaves your poem under the stone, and takes the stranger's answer from there.
 pub fn Exchange.reply(edit self, poem: Poem) {
   claim succeeds == (old @ending is none and poem.keeps(@pattern))

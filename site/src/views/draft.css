@@ -3,6 +3,8 @@
 header { display: flex; align-items: start; justify-content: space-between }
 header button { min-height: 0; font-size: 0.8rem; line-height: 1; color: var(--faded-ink) }
 
+.margin p:last-child { color: var(--moonlight) }
+
 .line {
   display: flex;
   flex-wrap: wrap;
@@ -41,3 +43,9 @@ header button { min-height: 0; font-size: 0.8rem; line-height: 1; color: var(--f
 }
 
 .drop.filled { border-color: var(--image-ink); background: var(--image-ink) }
+
+/* On a phone, the draft stays in sight while you scroll through the tray. */
+@media (max-width: 720px) and (min-height: 600px) {
+  .slip { position: sticky; top: 0; z-index: 1 }
+  .margin { min-height: 4.1em }
+}

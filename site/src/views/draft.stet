@@ -1,4 +1,5 @@
 // Your reply as it takes shape. Each line has a drop for each syllable, which fills as you write.
+import ../notes { preview }
 import ../rules/desk { Desk }
 import ../rules/poem { LineNumber, Poem }
 import ../walk
@@ -8,7 +9,7 @@ pub view Draft(desk: Desk) {
   <section class="draft" aria-label="Your reply">
     <div class="slip light" tabindex="-1">
       <header>
-        <h2>"You reply"</h2>
+        <h2>"Poem {desk.exchange.poems.size + 1} · Yours"</h2>
         if desk.draft != Poem {} {
           <button class="link" on.click={walk.clear()}>"Clear"</button>
         }
@@ -16,6 +17,9 @@ pub view Draft(desk: Desk) {
       <DraftLine desk={desk} line={0}/>
       <DraftLine desk={desk} line={1}/>
       <DraftLine desk={desk} line={2}/>
+    </div>
+    <div class="margin" aria-live="polite">
+      for at, note in preview(desk.exchange, desk.draft) key at { <p>{note}</p> }
     </div>
   </section>
 }

@@ -1,12 +1,50 @@
-// The stranger's latest poem.
+// The stranger's latest poem, with its images and what your draft does with each.
+import ../notes { gloss, how_they_read, stance_label, what_they_hope, what_they_say }
+import ../rules/desk { Desk }
 import ../rules/exchange { Exchange }
+import ../rules/phrase { Image }
+import ../rules/poem { Poem }
+import ../rules/reading { images_in, stance }
+import ./glyph { Glyph }
 import ./verse { Verse }
 
-pub view Letter(exchange: Exchange) {
+pub view Letter(desk: Desk, on.pick: Image) {
+  var shows_hint = false
+
   <section class="letter" aria-label="Their poem">
-    <div class="slip light">
-      <h2>"They wrote"</h2>
-      <Verse poem={exchange.latest()}/>
+    <TheirSlip exchange={desk.exchange}/>
+    <div class="margin">
+      <ul>
+        for image in images_in(desk.exchange.latest()) {
+          <li><TheirImage desk={desk} image={image} on.pick={on.pick(image)}/></li>
+        }
+      </ul>
+      <p>
+        "{how_they_read(desk.exchange)} {what_they_say(desk.exchange)} "
+        if @shows_hint { <em>"{what_they_hope(desk.exchange)} "</em> }
+        <button class="link" on.click={@shows_hint = not @shows_hint}>
+          if @shows_hint { "Hide hint" } else { "Hint" }
+        </button>
+      </p>
     </div>
   </section>
+}
+
+pub view TheirSlip(exchange: Exchange) {
+  <div class="slip light">
+    <h2>"Poem {exchange.poems.size} · Theirs"</h2>
+    <Verse poem={exchange.latest()}/>
+  </div>
+}
+
+view TheirImage(desk: Desk, image: Image, on.pick) {
+  live taken = stance(desk.exchange.poems, desk.draft, image)
+
+  <button class="plain their-image" on.click={on.pick()}>
+    <Glyph image={image}/>
+    <span class="gloss"><b>{image.name}</b> " {gloss(desk.exchange.poems, image)}"</span>
+    if desk.draft != Poem {} {
+      <span class="stance" class.taken={@taken != :ignore}>{stance_label(@taken)}</span>
+    }
+  </button>
 }

@@ -1,4 +1,9 @@
-.evening { display: grid; grid-template-columns: minmax(0, 1fr); gap: 0.9rem }
+.evening { display: flex; flex-direction: column; gap: 0.8rem; min-width: 0 }
+
+/* The desk hangs from a fixed height, so that it stays still while its notes grow and shrink. */
+@media (min-width: 1021px) {
+  .evening { min-height: calc(100dvh - 2.2rem); padding-top: max(0px, 50dvh - 23rem) }
+}
 
 header { display: flex; flex-wrap: wrap; align-items: start; justify-content: space-between; gap: 0.5rem 1rem }
 h1 { font-size: 1.7rem; line-height: 1.15; outline: none }
@@ -8,7 +13,7 @@ hgroup p { margin: 0; font-style: italic; color: var(--dim) }
 .papers {
   display: grid;
   grid-auto-flow: column;
-  grid-template: auto minmax(8.4rem, auto) / minmax(0, 1fr) minmax(0, 1.12fr);
+  grid-template: auto minmax(8.2rem, auto) / minmax(0, 1fr) minmax(0, 1.12fr);
   gap: 0.7rem 1.3rem;
 }
 
@@ -16,5 +21,5 @@ footer { display: flex; flex-wrap: wrap; align-items: center; justify-content: e
 footer .primary { padding: 0.6rem 1.3rem; font-size: 1.05rem }
 
 @media (max-width: 720px) {
-  .papers { display: flex; flex-direction: column }
+  .papers { display: contents }
 }

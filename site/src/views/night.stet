@@ -20,7 +20,7 @@ pub view Night(desk: Desk) {
       </hgroup>
     </header>
     <div class="papers">
-      <Letter exchange={@exchange}/>
+      <Letter desk={desk} on.pick={@subject = :image(value)}/>
       <Draft desk={desk}/>
     </div>
     <Tray desk={desk} subject={edit @subject}/>

@@ -33,7 +33,7 @@ pub view Scene(exchange: Exchange?) {
 
 // The lit part lies between one limb and the edge of the shadow, which is half of an ellipse.
 fn moon_outline(night: Int) -> Text {
-  fullness = (F64(night - full_moon_night) * 0.42).cos()
+  fullness = (F64(night - full_moon_night) * 0.26).cos()
   limb = if night <= full_moon_night { 1 } else { 0 }
   shadow = if fullness >= 0.0 { limb } else { 1 - limb }
   (r, width) = (moon_radius, (moon_radius * fullness.abs()).to_fixed(1))
@@ -43,7 +43,7 @@ fn moon_outline(night: Int) -> Text {
 view Moon(night: Int) {
   <g transform="translate(160 222) rotate(-14)">
     <circle r="130" fill="url(#mist)" opacity="0.25"/>
-    <circle r={moon_radius} fill="#34486f"/>
+    <circle r={moon_radius} fill="#46598a"/>
     <path class="moon" d={moon_outline(night)} fill="#fbf3d9"/>
   </g>
 }

@@ -30,7 +30,7 @@
 
 .tray :global([role="tab"]:hover) { background: var(--dusk) }
 .tray :global([role="tab"][aria-selected="true"]) { background: var(--haze); color: #fff }
-.tray :global([role="tabpanel"]) { min-height: 6.6rem; margin: 0; padding: 0.6rem 0 0 }
+.tray :global([role="tabpanel"]) { margin: 0; padding: 0.6rem 0 0 }
 
 .image { display: grid; justify-items: center; line-height: 1.15 }
 .image small { min-height: 1.15em; font-size: 0.8rem; font-style: italic; color: var(--gold) }
@@ -54,9 +54,17 @@
 
 .phrase small { font-size: 0.72rem; color: var(--faded-ink) }
 .phrase:hover { background: #fff }
-.phrase[aria-disabled="true"] { background: var(--paper); opacity: 0.3; cursor: default }
+.phrase[aria-disabled="true"] {
+  background: none;
+  box-shadow: inset 0 0 0 1px var(--haze);
+  color: #7784a8;
+  opacity: 1;
+  cursor: default;
+}
 
-.obstacle { margin: 0.3rem 0 0; font-size: 0.88rem; color: var(--dim) }
+.phrase[aria-disabled="true"] small { color: inherit }
+
+.obstacle { min-height: 1.5em; margin: 0.3rem 0 0; font-size: 0.88rem; color: var(--dim) }
 
 @media (max-width: 720px) {
   .tray :global([role="tablist"]) { grid-template-columns: repeat(5, minmax(0, 1fr)) }

@@ -1,0 +1,133 @@
+// The notes in the margins, which put the rules' findings into sentences.
+import ./rules/closeness { hopes, reception, whole_bow }
+import ./rules/exchange { Exchange }
+import ./rules/glossary { entries, gives, images_for, meaning }
+import ./rules/phrase { Image }
+import ./rules/poem { Poem }
+import ./rules/reading { Stance, image_saying, images_in, message }
+
+// Joins words as in "this, that or the other".
+fn listed(words: [Text], conjunction: Str) -> Text {
+  last = words.last() else return ""
+  if words.size == 1 { last } else { "{words[..words.size - 1].join(", ")} {conjunction} {last}" }
+}
+
+pub fn gloss(poems: [Poem], image: Image) -> Text {
+  entry = entries(poems, image).last() else return "no meaning yet"
+  "{entry.meaning.name}, from poem {entry.poem + 1}"
+}
+
+pub fn stance_label(stance: Stance) -> Str {
+  match stance {
+    :echo => "echoed"
+    :turn(_) => "turned"
+    :ignore => "ignored"
+  }
+}
+
+// Says how the stranger read your last poem, and what they answered. It is empty at the start.
+pub fn how_they_read(exchange: Exchange) -> Text {
+  if exchange.poems.size < 3 { return "" }
+  (earlier, yours) = exchange.your_latest()
+  match message(earlier, yours) {
+    :nothing => "They found no meaning in your poem."
+    :invitation(_, _) => "They understood what you were asking, but it is too soon."
+    :goodbye => "They understood that it was goodbye."
+    :feeling(feeling) => if image_saying(earlier, yours, feeling) is some(image) {
+      "They read your {image.name} as {feeling.name}, and answered that."
+    } else {
+      "They heard your {feeling.name}, and answered that."
+    }
+  }
+}
+
+pub fn what_they_say(exchange: Exchange) -> Text {
+  match exchange.latest_message() {
+    :feeling(feeling) => "Their poem ends on {feeling.name}."
+    :invitation(_, _) => "Longing, a promise, and not one plain word. They are asking."
+    :nothing | :goodbye => ""
+  }
+}
+
+pub fn what_they_hope(exchange: Exchange) -> Text {
+  match exchange.latest_message() {
+    :feeling(feeling) => "They hope for {listed(hopes(feeling).map(it => Text(it.name)), "or")}."
+    :invitation(_, _) => "To say yes, end your poem on promise."
+    :nothing | :goodbye => ""
+  }
+}
+
+// Says how the stranger would read a draft, one finding to a sentence.
+pub fn preview(exchange: Exchange, draft: Poem) -> List<Text> {
+  if draft == Poem {} {
+    return [
+      "Echo one of their images by using it. Turn it by putting a new feeling after it. Or ignore it, and bring your own.",
+    ]
+  }
+
+  images = images_in(draft).map(image => image_note(exchange.poems, draft, image))
+  images + [upshot(exchange, draft)]
+}
+
+fn image_note(poems: [Poem], draft: Poem, image: Image) -> Text {
+  given = gives(draft, image)
+  match (meaning(poems, image), given) {
+    (none, none) => "The {image.name} has no meaning yet."
+    (none, some(new)) => "The {image.name} will come to mean {new.name}."
+    (some(held), some(new)) if held != new =>
+      "The {image.name} will turn from {held.name} to {new.name}."
+    (some(held), _) => "The {image.name} says {held.name}."
+  }
+}
+
+fn upshot(exchange: Exchange, draft: Poem) -> Text {
+  is_asked = exchange.latest_message() is :invitation(_, _)
+  match message(exchange.poems, draft) {
+    :nothing => "So far, it says nothing that they can answer."
+    :goodbye => "This is a farewell. It will end the exchange."
+    :invitation(_, _) | :feeling(:promise) if is_asked => "This says yes."
+    :invitation(_, _) if exchange.closeness == whole_bow => "This asks them to meet you."
+    :invitation(_, _) => "This asks them to meet you, though the moonbow isn't whole."
+    :feeling(feeling) => "It ends on {feeling.name}, so that is what they will answer."
+  }
+}
+
+// Says why the moonbow grew or shrank.
+pub fn how_it_landed(exchange: Exchange) -> Text {
+  if exchange.poems.size < 3 {
+    return "It grows when you take up their images, and meet their hopes."
+  }
+
+  (earlier, yours) = exchange.your_latest()
+  landed = reception(earlier, yours)
+  attention = if landed.is_attentive {
+    "You took up their image"
+  } else {
+    "You ignored their images"
+  }
+
+  fit = match landed.fit {
+    :met_wordlessly => "met their hope without a plain word"
+    :met => "met their hope"
+    :missed => "didn't meet their hope"
+    :stung => "said something that stung"
+  }
+
+  "{attention}, {if landed.is_attentive == (landed.fit.worth > 0) { "and" } else { "but" }} {fit}."
+}
+
+// Says what is still needed before a meeting can be proposed.
+pub fn next_step(exchange: Exchange) -> Text {
+  hour = images_for(exchange.poems, :longing).first()
+  place = images_for(exchange.poems, :promise).first()
+  is_whole = exchange.closeness == whole_bow
+  if is_whole and hour is some(longed) and place is some(promised) {
+    return "To ask, put the {longed.name} and the {promised.name} in one poem, with no plain feeling."
+  }
+
+  var needs = List<Text>()
+  if not is_whole { needs.push("the whole bow") }
+  if hour is none { needs.push("an image for longing") }
+  if place is none { needs.push("an image for promise") }
+  "To meet, you still need {listed(needs, "and")}."
+}

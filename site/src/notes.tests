@@ -1,0 +1,75 @@
+import test_tabs { BrowserTab, css }
+import ./playing { open_midway, send, write }
+
+with test_tabs
+
+const both_words: [Str] = ["bell - longing", "pine - promise", "moth heron sorrow"]
+
+fn preview_of(tab: BrowserTab) -> List<Text> { tab.texts(css(".draft .margin p")) }
+
+test "their images are glossed by the poem that gave each its meaning" {
+  tab = open_midway(["fox - doubt", "fox - wonder", "moth fox heron"])
+  expect tab.texts(css(".gloss"))
+    == ["moth no meaning yet", "fox wonder, from poem 2", "heron no meaning yet"]
+  expect tab.has_text(css(".letter .margin p"), "Their poem ends on wonder.")
+
+  tab.click("Hint")
+  expect tab.texts(css(".letter em")) == ["They hope for gladness, sorrow or longing."]
+  tab.click(css(".letter li:nth-child(2) button"))
+  expect tab.is_visible("a young fox, 3 syllables")
+}
+
+test "the margins follow a draft as it echoes, turns and ignores" {
+  tab = open_midway(["moth heron sorrow"])
+  write(tab, ["a fox"])
+  expect tab.texts(css(".stance")) == ["ignored", "ignored"]
+  expect preview_of(tab)
+    == ["The fox has no meaning yet.", "So far, it says nothing that they can answer."]
+
+  write(tab, ["lean on me", "gray heron"])
+  expect tab.texts(css(".stance")) == ["ignored", "echoed"]
+  expect preview_of(tab) == [
+    "The fox will come to mean comfort.",
+    "The heron says sorrow.",
+    "It ends on sorrow, so that is what they will answer.",
+  ]
+
+  tab.click("Take back “a fox”")
+  expect tab.texts(css(".stance")) == ["ignored", "turned"]
+  expect preview_of(tab)[0] == "The heron will turn from sorrow to comfort."
+}
+
+test "the next night says how your poem was read, and why the moonbow grew" {
+  tab = open_midway(["moth heron sorrow"], closeness: 5)
+  send(tab, ["one heron, wading", "the pine combs mist from the air", "you are not alone"])
+  expect tab.has_text(css(".letter .margin p"), "They read your pine as comfort")
+  expect tab.texts(css(".progress > *")) == [
+    "The moonbow 8 of 15",
+    "You took up their image, and met their hope.",
+    "To meet, you still need the whole bow, an image for longing and an image for promise.",
+  ]
+  expect tab.attribute(css(".band:last-child"), "stroke-dasharray") == "8 16"
+}
+
+test "a careless reply shrinks the moonbow" {
+  tab = open_midway(["moth heron sorrow"], closeness: 5)
+  send(tab, ["the water goes on", "I laughed the whole way uphill", "colors in the spray"])
+  expect tab.has_text(css(".letter .margin p"), "They heard your gladness")
+  expect tab.texts(css(".progress > *"))[..2]
+    == ["The moonbow 2 of 15", "You ignored their images, and said something that stung."]
+}
+
+test "an invitation that is too soon is flagged before it is left, and explained after" {
+  tab = open_midway(both_words, closeness: 10)
+  expect tab.texts(css(".next")) == ["To meet, you still need the whole bow."]
+  write(tab, ["after the last bell", "one pine clinging to the cliff"])
+  expect preview_of(tab)[2] == "This asks them to meet you, though the moonbow isn't whole."
+  send(tab, ["the water goes on"])
+  expect tab.has_text(css(".letter .margin p"), "but it is too soon")
+}
+
+test "once the bow is whole, the caption names the two images that would ask" {
+  tab = open_midway(both_words, closeness: 15)
+  expect tab.texts(css(".next"))
+    == ["To ask, put the bell and the pine in one poem, with no plain feeling."]
+}
