@@ -1,4 +1,6 @@
 import site
+import widgets/dialog
+import ./views/finale { Finale }
 import ./views/night { Night }
 import ./views/progress { Progress }
 import ./views/scene { Scene }
@@ -17,10 +19,15 @@ view Page() {
     </div>
     <main>
       if walk.desk is some(desk) {
-        <Night key={(desk.exchange.seed, desk.exchange.night())} desk={desk}/>
+        if desk.exchange.ending is some(ending) {
+          <Finale exchange={desk.exchange} ending={ending}/>
+        } else {
+          <Night key={(desk.exchange.seed, desk.exchange.night())} desk={desk}/>
+        }
       } else {
         <Welcome/>
       }
     </main>
+    <dialog.ConfirmDialog/>
   </div>
 }

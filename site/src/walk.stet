@@ -1,5 +1,6 @@
 // The page's state. It is saved after every change, and is the same in every tab.
 import storage
+import widgets/dialog
 import ./rules/keepsakes { Keepsakes }
 import ./rules/phrase { Phrase }
 import ./rules/poem { LineNumber, Pattern }
@@ -33,6 +34,26 @@ pub fn clear() {
 pub fn send() {
   @saved.change(it => if edit it.desk is some(desk) { desk.send() })
   show_top()
+}
+
+pub fn go_home(seed: u32) {
+  @saved.change(it => it.put_away(seed))
+  show_top()
+}
+
+pub action start_over(seed: u32) {
+  skip if running
+
+  detail = "These poems will be lost, and won't be bound as a book."
+  if await dialog.confirm(
+    "Start over?",
+    detail: detail,
+    accept: "Give them up",
+    decline: "Keep writing",
+    is_destructive: true,
+  ) {
+    go_home(seed)
+  }
 }
 
 // A new screen is read from its top, whether by eye or by a screen reader.

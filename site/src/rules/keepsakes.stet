@@ -19,3 +19,20 @@ pub fn Keepsakes.begin(edit self, pattern: Pattern, seed: u32) {
   stranger = Stranger.all[@shelf.size % Stranger.all.size]
   @desk = Desk(Exchange(stranger, pattern, seed))
 }
+
+// Clears the desk. A finished exchange goes on the shelf, and an unfinished one is given up.
+// The seed names the exchange that was meant, since another tab may have begun a new one.
+pub fn Keepsakes.put_away(edit self, seed: u32) {
+  claim if old @desk is some(desk) and desk.exchange.seed == seed {
+    @desk is none
+      and @shelf
+        == if desk.exchange.ending is none { old @shelf } else { old @shelf + [desk.exchange] }
+  } else {
+    identical(self, old self)
+  }
+
+  exchange = @desk?.exchange else return
+  if exchange.seed != seed { return }
+  if exchange.ending is not none { @shelf.push(exchange) }
+  @desk = none
+}

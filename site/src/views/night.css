@@ -17,7 +17,8 @@ hgroup p { margin: 0; font-style: italic; color: var(--dim) }
   gap: 0.7rem 1.3rem;
 }
 
-footer { display: flex; flex-wrap: wrap; align-items: center; justify-content: end; gap: 0.6rem 1.5rem }
+footer { display: flex; flex-wrap: wrap; align-items: center; justify-content: space-between; gap: 0.6rem }
+footer .ghost { font-weight: 400; color: var(--dim) }
 footer .primary { padding: 0.6rem 1.3rem; font-size: 1.05rem }
 
 @media (max-width: 720px) {

@@ -25,6 +25,7 @@ pub view Night(desk: Desk) {
     </div>
     <Tray desk={desk} subject={edit @subject}/>
     <footer>
+      <button class="ghost" on.click={walk.start_over(@exchange.seed)}>"Start over"</button>
       <button class="primary" disabled={not desk.is_finished()} on.click={walk.send()}>
         "Leave it under the stone"
       </button>

@@ -13,6 +13,14 @@
 .moonbow.whole { opacity: 0.68 }
 .unearned { opacity: 0.1 }
 
+.spirit path { fill: none; stroke: var(--gold); stroke-width: 1.7; stroke-linecap: round; stroke-linejoin: round }
+.spirit text { fill: #f6e4b8; font-size: 17px; font-style: italic; text-anchor: middle }
+
+@keyframes appear { from { opacity: 0 } }
+@keyframes arrive { from { opacity: 0; translate: 70px 0 } }
+
 @media (prefers-reduced-motion: no-preference) {
+  .spirit { animation: appear 2.4s }
+  .arriving { animation: arrive 3s ease-out }
   .band { transition: stroke-dasharray 2.4s ease-in-out }
 }

@@ -1,6 +1,10 @@
 // The waterfall, with the moon of this night and as much of the moonbow as you have earned.
 import ../rules/closeness { Closeness, whole_bow }
 import ../rules/exchange { Exchange }
+import ../rules/glossary { meaning }
+import ../rules/phrase { Image }
+import ../rules/poem { Poem }
+import ./glyph { strokes }
 import ./landscape { Bank, Gorge, Paints, Pool, Sky }
 
 const full_moon_night = 5
@@ -24,10 +28,12 @@ pub view Scene(exchange: Exchange?) {
     <Moon night={night}/>
     <Gorge/>
     <Pool/>
-    <Moonbow closeness={closeness}/>
+    <Moonbow closeness={if exchange?.ending is some(:farewell(_)) { 0 } else { closeness }}/>
     <Bank/>
     <Stone/>
     <Walker x={222}/>
+    if exchange?.ending is some(:meeting(_)) { <g class="arriving"><Walker x={264}/></g> }
+    if exchange is some(shown) { <Spirits poems={shown.poems}/> }
   </svg>
 }
 
@@ -80,4 +86,30 @@ view Walker(x: Int) {
     <path d="M-19 0c2-26 3-48 8-62q11-9 22 0c5 14 6 36 8 62zM-22-72 0-88l22 16q-22 6-44 0z"/>
     <circle cy="-70" r="7"/>
   </g>
+}
+
+table haunt(image: Image) -> (Int, Int) {
+  :heron   => (130, 742)
+  :lantern => (492, 400)
+  :moth    => (420, 226)
+  :bridge  => (308, 288)
+  :pine    => (112, 364)
+  :bell    => (306, 196)
+  :plum    => (190, 432)
+  :frost   => (506, 500)
+  :boat    => (462, 738)
+  :fox     => (92, 490)
+}
+
+// An image appears in the landscape once it has a meaning.
+view Spirits(poems: List<Poem>) {
+  for image in Image.all {
+    feeling = meaning(poems, image) else continue
+    (x, y) = haunt(image)
+    <g class="spirit" transform="translate({x} {y})">
+      <circle r="48" fill="url(#glow)" opacity="0.6"/>
+      <path transform="translate(-24 -26)" d={strokes(image)}/>
+      <text y="38">{feeling.name}</text>
+    </g>
+  }
 }

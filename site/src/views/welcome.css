@@ -1,6 +1,6 @@
 .welcome { display: grid; gap: 1.6rem; max-width: 39rem; margin-inline: auto }
 
-h1 { font-size: clamp(2.4rem, 4.6vw, 3.9rem); line-height: 1.02 }
+h1 { font-size: clamp(2.4rem, 4.6vw, 3.9rem); line-height: 1.02; outline: none }
 h1 em { display: block; color: var(--gold) }
 h1, .lead { margin: 0 }
 .lead { font-size: 1.15rem; line-height: 1.5; color: var(--dim) }

@@ -8,7 +8,7 @@ pub view Welcome() {
   var pattern = Pattern.haiku
 
   <div class="welcome">
-    <h1>"Poems Left " <em>"at the Waterfall"</em></h1>
+    <h1 id="heading" tabindex="-1">"Poems Left " <em>"at the Waterfall"</em></h1>
     <p class="lead">
       "For nine nights the moon is bright enough to make a rainbow in the spray. Someone else walks here after dark, and has left three lines under a stone."
     </p>

@@ -1,0 +1,16 @@
+// The last screen of an exchange, with the stranger's last poem and what came of it.
+import ../epilogue { ending_title, epilogue }
+import ../rules/exchange { Ending, Exchange }
+import ../walk
+import ./letter { TheirSlip }
+
+pub view Finale(exchange: Exchange, ending: Ending) {
+  <div class="finale">
+    <h1 id="heading" tabindex="-1">{ending_title(ending)}</h1>
+    <TheirSlip exchange={exchange}/>
+    for paragraph in epilogue(exchange.stranger, ending) { <p>{paragraph}</p> }
+    <footer>
+      <button on.click={walk.go_home(exchange.seed)}>"Walk home"</button>
+    </footer>
+  </div>
+}

@@ -1,0 +1,75 @@
+import test_tabs { css, open_tab }
+import ../playing { open_midway, send, write }
+
+with test_tabs
+
+const both_words: [Str] = ["bell - longing", "pine - promise", "moth fox gladness"]
+
+const invitation: [Str] = [
+  "after the last bell",
+  "one pine clinging to the cliff",
+  "the water goes on",
+]
+
+test "your invitation sets the hour and the place, and a second walker comes" {
+  tab = open_midway(both_words, closeness: 15)
+  expect tab.count(css(".walker")) == 1
+  write(tab, invitation)
+  expect tab.is_visible("This asks them to meet you.")
+  tab.click("Leave it under the stone")
+
+  expect tab.texts(css("h1")) == ["A meeting"] and tab.count(css(".walker")) == 2
+  expect tab.texts(css(".finale > p"))[0]
+    == "You never asked, not in words. But the bell was longing and the pine was a promise, so as the night bell fades, you go up to the bent pine."
+}
+
+test "the stranger's invitation can be accepted as the hint says" {
+  tab = open_midway(both_words, closeness: 15)
+  send(tab, ["a fox stops to drink", "a pale bow over the pool", "the water goes on"])
+  expect tab.has_text(css(".letter .margin p"), "They are asking.")
+  tab.click("Hint")
+  expect tab.texts(css(".letter em")) == ["To say yes, end your poem on promise."]
+
+  write(tab, ["colors in the spray", "the falls talk on in the dark", "the pine leans closer"])
+  expect tab.is_visible("This says yes.")
+  tab.click("Leave it under the stone")
+  expect tab.has_text(css(".finale"), "They never asked")
+}
+
+test "a farewell is flagged before it is left, and puts out the moonbow" {
+  tab = open_midway(["fox - wonder", "boat - parting", "moth heron sorrow"])
+  write(tab, ["a heron stands still", "a leaf boat rounding the bend", "the water goes on"])
+  expect tab.is_visible("This is a farewell. It will end the exchange.")
+  tab.click("Leave it under the stone")
+
+  expect tab.texts(css("h1")) == ["A farewell"] and tab.count(css(".walker")) == 1
+  expect tab.has_text(css(".finale"), "only the two of you know")
+  expect tab.attribute(css(".band:last-child"), "stroke-dasharray") == "0 16"
+}
+
+test "the landscape shows each image that has a meaning, with what it means now" {
+  tab = open_midway(["fox - wonder", "heron - doubt", "moth heron sorrow"])
+  expect tab.texts(css(".spirit text")) == ["sorrow", "wonder"]
+}
+
+test "starting over asks first" {
+  tab = open_midway(both_words)
+  tab.click("Start over")
+  tab.click("Keep writing")
+  expect tab.texts(css("h1")) == ["The second night"]
+  tab.click("Start over")
+  tab.click("Give them up")
+  expect tab.is_visible("Lift the stone")
+}
+
+test "a question left open in one tab can't give up an exchange begun in another" {
+  tab = open_midway(both_words)
+  tab.click("Start over")
+  other = open_tab("/")
+  other.click("Start over")
+  other.click("Give them up")
+  other.click("Lift the stone")
+
+  tab.click("Give them up")
+  expect tab.texts(css("h1")) == ["The first night"]
+}
