@@ -1,6 +1,6 @@
 @import "stet/look";
 
-@palette { color: #e3bd6d }
+@palette { color: #e3bd6d; gray: cool }
 
 :root {
   --font-sans: "Iowan Old Style", "Palatino Linotype", Palatino, "Book Antiqua", Georgia,
@@ -8,6 +8,10 @@
   --font-heading: var(--font-sans);
   --font-size: 17px;
   --radius: 6px;
+
+  --secondary: light-dark(#e9e0c8, #1d2950);
+  --accent: light-dark(#e9e0c8, #273560);
+  --popover: light-dark(#f5eedc, #16203f);
 
   --night: #0a1024;
   --dusk: #16203f;

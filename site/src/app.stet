@@ -1,5 +1,7 @@
 import site
 import widgets/dialog
+import ./reader
+import ./views/book { Book }
 import ./views/finale { Finale }
 import ./views/night { Night }
 import ./views/progress { Progress }
@@ -28,6 +30,7 @@ view Page() {
         <Welcome/>
       }
     </main>
+    if reader.reading is some(reading) { <Book reading={reading}/> }
     <dialog.ConfirmDialog/>
   </div>
 }

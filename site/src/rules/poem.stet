@@ -31,10 +31,10 @@ pub fn Poem.keeps(self, pattern: Pattern) -> Bool {
     and syllables(@lines[2]) == pattern.beats[2]
 }
 
+pub fn Poem.phrases(self) -> List<Phrase> { @lines[0] + @lines[1] + @lines[2] }
+
 // Returns what each phrase is about, in the order that they are read.
-pub fn Poem.subjects(self) -> List<Subject> {
-  (@lines[0] + @lines[1] + @lines[2]).map(phrase => phrase.subject)
-}
+pub fn Poem.subjects(self) -> List<Subject> { @phrases().map(phrase => phrase.subject) }
 
 pub fn Poem.line_text(self, line: LineNumber) -> Text {
   @lines[line].map(phrase => phrase.text).join(" ")

@@ -1,4 +1,5 @@
 // Your reply as it takes shape. Each line has a drop for each syllable, which fills as you write.
+import ../binding { poem_label }
 import ../notes { preview }
 import ../rules/desk { Desk }
 import ../rules/poem { LineNumber, Poem }
@@ -9,7 +10,7 @@ pub view Draft(desk: Desk) {
   <section class="draft" aria-label="Your reply">
     <div class="slip light" tabindex="-1">
       <header>
-        <h2>"Poem {desk.exchange.poems.size + 1} · Yours"</h2>
+        <h2>{poem_label(desk.exchange.poems.size)}</h2>
         if desk.draft != Poem {} {
           <button class="link" on.click={walk.clear()}>"Clear"</button>
         }

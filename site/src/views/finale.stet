@@ -1,5 +1,6 @@
 // The last screen of an exchange, with the stranger's last poem and what came of it.
 import ../epilogue { ending_title, epilogue }
+import ../reader
 import ../rules/exchange { Ending, Exchange }
 import ../walk
 import ./letter { TheirSlip }
@@ -10,6 +11,7 @@ pub view Finale(exchange: Exchange, ending: Ending) {
     <TheirSlip exchange={exchange}/>
     for paragraph in epilogue(exchange.stranger, ending) { <p>{paragraph}</p> }
     <footer>
+      <button class="primary" on.click={reader.open(exchange)}>"Open the book"</button>
       <button on.click={walk.go_home(exchange.seed)}>"Walk home"</button>
     </footer>
   </div>

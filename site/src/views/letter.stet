@@ -1,4 +1,5 @@
 // The stranger's latest poem, with its images and what your draft does with each.
+import ../binding { poem_label }
 import ../notes { gloss, how_they_read, stance_label, what_they_hope, what_they_say }
 import ../rules/desk { Desk }
 import ../rules/exchange { Exchange }
@@ -32,7 +33,7 @@ pub view Letter(desk: Desk, on.pick: Image) {
 
 pub view TheirSlip(exchange: Exchange) {
   <div class="slip light">
-    <h2>"Poem {exchange.poems.size} · Theirs"</h2>
+    <h2>{poem_label(exchange.poems.size - 1)}</h2>
     <Verse poem={exchange.latest()}/>
   </div>
 }

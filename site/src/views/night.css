@@ -7,6 +7,7 @@
 
 header { display: flex; flex-wrap: wrap; align-items: start; justify-content: space-between; gap: 0.5rem 1rem }
 h1 { font-size: 1.7rem; line-height: 1.15; outline: none }
+header button { font-weight: 400 }
 hgroup p { margin: 0; font-style: italic; color: var(--dim) }
 
 /* Each paper has its notes beneath it, and the two papers are side by side if there is room. */

@@ -1,5 +1,7 @@
 // One night at the stone.
+import icons { Icon }
 import ../prose { night_title, traces }
+import ../reader { glossary_spread }
 import ../rules/desk { Desk }
 import ../rules/phrase { Subject }
 import ../rules/reading { images_in }
@@ -18,6 +20,10 @@ pub view Night(desk: Desk) {
         <h1 id="heading" tabindex="-1">{night_title(@exchange.night())}</h1>
         <p>{traces(@exchange.stranger)[@exchange.night() - 1]}</p>
       </hgroup>
+      <button on.click={reader.open(@exchange, spread: glossary_spread(@exchange))}>
+        <Icon name={icons.book_open}/>
+        "The book so far"
+      </button>
     </header>
     <div class="papers">
       <Letter desk={desk} on.pick={@subject = :image(value)}/>

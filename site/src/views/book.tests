@@ -1,0 +1,83 @@
+import test_tabs { BrowserTab, css }
+import ../playing { draft_lines, open_midway, send, write }
+
+with test_tabs
+
+// The heron is turned in poem 4, and poem 5 only repeats the meaning that the fox has.
+const history: [Str] = [
+  "moth heron doubt",
+  "fox - wonder",
+  "heron bell longing",
+  "heron - promise",
+  "moth fox wonder",
+]
+
+fn open_glossary() -> BrowserTab {
+  tab = open_midway(history)
+  tab.click("The book so far")
+  tab
+}
+
+test "the glossary lists each meaning that an image has had, with the poem that gave it" {
+  tab = open_glossary()
+  expect tab.texts(css(".definition h3")) == ["bell", "fox", "heron"]
+  expect tab.texts(css(".definition p")) == [
+    "longing, from poem 3",
+    "wonder, from poem 2",
+    "promise, from poem 4",
+    "once doubt, from poem 1",
+  ]
+  expect tab.texts(css(".definition q"))
+    == ["I ache for your voice", "what keeps you awake?", "I will not vanish"]
+}
+
+test "each glossary entry opens the book at its poem" {
+  tab = open_glossary()
+  for (link, folio, first_line, last_line) in [
+    ("poem 1", "Poem 1 · Theirs", "a moth on my sleeve", "I dare not trust this"),
+    ("poem 2", "Poem 2 · Yours", "a fox stops to drink", "what keeps you awake?"),
+    ("poem 3", "Poem 3 · Theirs", "a heron stands still", "I ache for your voice"),
+    ("poem 4", "Poem 4 · Yours", "a heron stands still", "I will not vanish"),
+  ] {
+    tab.click(link)
+    lines = tab.texts(css(".marked .verse p"))
+    expect tab.has_text(css(".marked .folio"), folio)
+    expect lines[0] == first_line and lines[2] == last_line
+    tab.click("Glossary")
+  }
+}
+
+test "a footnote gives what the images meant at the time" {
+  tab = open_glossary()
+  tab.click("poem 3")
+  expect tab.texts(css(".footnote")) == ["heron: doubt · bell: longing", "heron: promise"]
+}
+
+test "the arrow keys turn pages, even after a link is followed, and stop at the covers" {
+  tab = open_glossary()
+  tab.click("poem 4")
+  tab.press("right")
+  expect tab.is_visible("This page is waiting for your reply.")
+  for _ in 0..5 { tab.press("left") }
+  expect tab.texts(css(".label > *"))
+    == ["The Heron and the Moth", "5 poems in 5–7–5", "left at the waterfall"]
+  for _ in 0..9 { tab.press("right") }
+  expect tab.count(css(".definition")) == 3
+}
+
+test "looking at the book doesn't disturb a draft" {
+  tab = open_midway(history)
+  write(tab, ["gray heron"])
+  tab.click("The book so far")
+  tab.press("escape")
+  expect tab.count(css(".book")) == 0 and draft_lines(tab) == ["gray heron", "", ""]
+}
+
+test "a meeting names the book, and its last page tells of it" {
+  tab = open_midway(history, closeness: 15)
+  send(tab, ["after the last bell", "a heron in the shallows", "the water goes on"])
+  tab.click("Open the book")
+  expect tab.texts(css(".label h2")) == ["The Bell and the Heron"]
+  for _ in 0..4 { tab.click("Next page") }
+  expect tab.has_text(css(".afterword"), "to the shallows where the heron stands")
+}
