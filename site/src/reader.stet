@@ -1,5 +1,7 @@
 // Which book is open, and where. Its first spread is the cover, and its last is the glossary.
 // Between them, there is a spread for each night.
+import browser
+import ./printing { file_name, printed_book }
 import ./rules/exchange { Exchange, night_of }
 
 // `marked` is the poem that a glossary entry has just pointed to.
@@ -25,4 +27,8 @@ pub fn show_poem(place: Int) {
     reading.spread = night_of(place)
     reading.marked = place
   }
+}
+
+pub fn download(exchange: Exchange) {
+  Files.download(File([printed_book(exchange).text()], file_name(exchange)))
 }

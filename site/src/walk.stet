@@ -8,6 +8,7 @@ import ./rules/poem { LineNumber, Pattern }
 live saved = storage.slot("waterfall", Keepsakes {})
 
 pub live desk = @saved.value.desk
+pub live shelf = @saved.value.shelf
 
 pub fn begin(pattern: Pattern) {
   seed = u32.wrap(Random.below(1 << 32))

@@ -49,6 +49,7 @@ pub view Book(reading: Reading) {
         <Icon name={icons.chevron_right}/>
       </button>
       <button class="ghost" on.click={reader.turn_to(@last)}>"Glossary"</button>
+      <button class="ghost" on.click={reader.download(@exchange)}>"Download"</button>
       <button class="ghost end" on.click={reader.close()}>"Close"</button>
     </nav>
   </dialog.Dialog>

@@ -12,7 +12,7 @@ pub view Finale(exchange: Exchange, ending: Ending) {
     for paragraph in epilogue(exchange.stranger, ending) { <p>{paragraph}</p> }
     <footer>
       <button class="primary" on.click={reader.open(exchange)}>"Open the book"</button>
-      <button on.click={walk.go_home(exchange.seed)}>"Walk home"</button>
+      <button on.click={walk.go_home(exchange.seed)}>"Shelve it and walk home"</button>
     </footer>
   </div>
 }

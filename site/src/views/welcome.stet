@@ -3,6 +3,7 @@ import ../prose { beats_text, pattern_note }
 import ../rules/poem { Pattern }
 import ../walk
 import ./glyph { Glyph }
+import ./shelf { Shelf }
 
 pub view Welcome() {
   var pattern = Pattern.haiku
@@ -43,5 +44,6 @@ pub view Welcome() {
       </fieldset>
       <button class="primary">"Lift the stone"</button>
     </form>
+    if not walk.shelf.is_empty() { <Shelf books={walk.shelf}/> }
   </div>
 }

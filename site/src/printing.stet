@@ -1,0 +1,61 @@
+// The book as one file of HTML, to keep, print or send to a friend.
+import markup
+import ./binding { Headword, book_title, footnote, headwords, poem_label }
+import ./epilogue { ending_title, epilogue }
+import ./prose { beats_text }
+import ./rules/exchange { Exchange, author }
+
+const style: Html = embed "printing.html"
+
+pub fn file_name(exchange: Exchange) -> Text {
+  "{book_title(exchange).lower_ascii().replace(" ", "-")}.html"
+}
+
+pub fn printed_book(exchange: Exchange) -> Html {
+  title = book_title(exchange)
+  pages = List.filled_by(exchange.poems.size, place => poem_page(exchange, place))
+  definitions = headwords(exchange.poems).map(word => definition(word))
+  """
+    <!doctype html>
+    <html lang="en">
+    <meta charset="utf-8">
+    <meta name="viewport" content="width=device-width, initial-scale=1">
+    <title>{title}</title>
+    {style}
+    <header><h1>{title}</h1><p>Poems in {beats_text(exchange.pattern)}, left at the waterfall</p></header>
+    {pages}
+    {afterword(exchange)}
+    <section><h2>A private glossary</h2><dl>{definitions}</dl></section>
+    </html>
+    """
+}
+
+fn poem_page(exchange: Exchange, place: Int) -> Html {
+  poem = exchange.poems[place]
+  """
+    <article id="poem-{place + 1}" class="by-{author(place).name}">
+    <h2>{poem_label(place)}</h2>
+    <p>{poem.line_text(0)}<br>{poem.line_text(1)}<br>{poem.line_text(2)}</p>
+    <small>{footnote(exchange.poems, place)}</small>
+    </article>
+    """
+}
+
+fn afterword(exchange: Exchange) -> Html {
+  ending = exchange.ending else return ""
+  var paragraphs = List<Html>()
+  for paragraph in epilogue(exchange.stranger, ending) { paragraphs.push("<p>{paragraph}</p>") }
+  "<section><h2>{ending_title(ending)}</h2>{paragraphs}</section>"
+}
+
+fn definition(word: Headword) -> Html {
+  var meanings = List<Html>()
+  for at, entry in word.entries {
+    (tense, number) = (if at > 0 { "once " } else { "" }, entry.poem + 1)
+    meanings.push(
+      "<dd>{tense}<i>{entry.meaning.name}</i>, from <a href=\"#poem-{number}\">poem {number}</a></dd>"
+    )
+  }
+
+  "<dt>{word.image.name}</dt>{meanings}"
+}
