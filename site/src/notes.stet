@@ -1,10 +1,11 @@
 // The notes in the margins, which put the rules' findings into sentences.
-import ./rules/closeness { hopes, reception, whole_bow }
+import ./rules/closeness { first_closeness, hopes, reception, whole_bow }
 import ./rules/exchange { Exchange }
 import ./rules/glossary { entries, gives, images_for, meaning }
 import ./rules/phrase { Image }
 import ./rules/poem { Poem }
 import ./rules/reading { Stance, image_saying, images_in, message }
+import ./rules/stranger { nights }
 
 // Joins words as in "this, that or the other".
 fn listed(words: [Text], conjunction: Str) -> Text {
@@ -27,16 +28,16 @@ pub fn stance_label(stance: Stance) -> Str {
 
 // Says how the stranger read your last poem, and what they answered. It is empty at the start.
 pub fn how_they_read(exchange: Exchange) -> Text {
-  if exchange.poems.size < 3 { return "" }
+  answered = exchange.answered else return ""
   (earlier, yours) = exchange.your_latest()
   match message(earlier, yours) {
     :nothing => "They found no meaning in your poem."
     :invitation(_, _) => "They understood what you were asking, but it is too soon."
     :goodbye => "They understood that it was goodbye."
     :feeling(feeling) => if image_saying(earlier, yours, feeling) is some(image) {
-      "They read your {image.name} as {feeling.name}, and answered that."
+      "They read your {image.name} as {feeling.name}, and answered with {answered.name}."
     } else {
-      "They heard your {feeling.name}, and answered that."
+      "They heard your {feeling.name}, and answered with {answered.name}."
     }
   }
 }
@@ -61,7 +62,7 @@ pub fn what_they_hope(exchange: Exchange) -> Text {
 pub fn preview(exchange: Exchange, draft: Poem) -> List<Text> {
   if draft == Poem {} {
     return [
-      "Echo one of their images by using it. Turn it by putting a new feeling after it. Or ignore it, and bring your own.",
+      "Pick phrases from the tray below. Echo one of their images by using it, turn it by putting a new feeling after it, or ignore it and bring your own.",
     ]
   }
 
@@ -125,9 +126,12 @@ pub fn next_step(exchange: Exchange) -> Text {
     return "To ask, put the {longed.name} and the {promised.name} in one poem, with no plain feeling."
   }
 
+  if exchange.night() == nights { return "This is the last night, and too late for a meeting." }
+  if exchange.closeness < first_closeness { return "If it goes out, they will stop coming." }
+
   var needs = List<Text>()
   if not is_whole { needs.push("the whole bow") }
   if hour is none { needs.push("an image for longing") }
   if place is none { needs.push("an image for promise") }
-  "To meet, you still need {listed(needs, "and")}."
+  "To meet by the ninth night, you still need {listed(needs, "and")}."
 }

@@ -42,11 +42,14 @@ test "the margins follow a draft as it echoes, turns and ignores" {
 test "the next night says how your poem was read, and why the moonbow grew" {
   tab = open_midway(["moth heron sorrow"], closeness: 5)
   send(tab, ["one heron, wading", "the pine combs mist from the air", "you are not alone"])
-  expect tab.has_text(css(".letter .margin p"), "They read your pine as comfort")
+  expect tab.has_text(
+    css(".letter .margin p"),
+    "They read your pine as comfort, and answered with gladness.",
+  )
   expect tab.texts(css(".progress > *")) == [
     "The moonbow 8 of 15",
     "You took up their image, and met their hope.",
-    "To meet, you still need the whole bow, an image for longing and an image for promise.",
+    "To meet by the ninth night, you still need the whole bow, an image for longing and an image for promise.",
   ]
   expect tab.attribute(css(".band:last-child"), "stroke-dasharray") == "8 16"
 }
@@ -54,14 +57,18 @@ test "the next night says how your poem was read, and why the moonbow grew" {
 test "a careless reply shrinks the moonbow" {
   tab = open_midway(["moth heron sorrow"], closeness: 5)
   send(tab, ["the water goes on", "I laughed the whole way uphill", "colors in the spray"])
-  expect tab.has_text(css(".letter .margin p"), "They heard your gladness")
+  expect tab.has_text(
+    css(".letter .margin p"),
+    "They heard your gladness, and answered with wonder.",
+  )
   expect tab.texts(css(".progress > *"))[..2]
     == ["The moonbow 2 of 15", "You ignored their images, and said something that stung."]
+  expect tab.texts(css(".next")) == ["If it goes out, they will stop coming."]
 }
 
 test "an invitation that is too soon is flagged before it is left, and explained after" {
   tab = open_midway(both_words, closeness: 10)
-  expect tab.texts(css(".next")) == ["To meet, you still need the whole bow."]
+  expect tab.texts(css(".next")) == ["To meet by the ninth night, you still need the whole bow."]
   write(tab, ["after the last bell", "one pine clinging to the cliff"])
   expect preview_of(tab)[2] == "This asks them to meet you, though the moonbow isn't whole."
   send(tab, ["the water goes on"])
@@ -72,4 +79,12 @@ test "once the bow is whole, the caption names the two images that would ask" {
   tab = open_midway(both_words, closeness: 15)
   expect tab.texts(css(".next"))
     == ["To ask, put the bell and the pine in one poem, with no plain feeling."]
+}
+
+test "the ninth night is announced as the last, and ends in a farewell" {
+  tab = open_midway(List.filled(17, "moth heron sorrow"))
+  expect tab.texts(css("h1")) == ["The ninth night"]
+  expect tab.texts(css(".next")) == ["This is the last night, and too late for a meeting."]
+  send(tab, ["one heron, wading", "the pine combs mist from the air", "you are not alone"])
+  expect tab.has_text(css(".finale"), "The moon has grown too thin")
 }

@@ -31,6 +31,8 @@ pub type Exchange {
   pub readonly poems: List<Poem>,
   pub readonly closeness: Closeness,
   pub readonly ending: Ending?,
+  // This is the feeling that the stranger's latest poem gave in answer to yours.
+  pub readonly answered: Feeling? = none,
 }
   // Every poem keeps the chosen pattern.
   claim every poem in @poems { poem.keeps(@pattern) }
@@ -86,6 +88,10 @@ pub fn Exchange.reply(edit self, poem: Poem) {
     )
   }
 
+  claim if succeeds {
+    @answered == answer(message(old @poems, poem), mood(old @closeness))
+  }
+
   // An invitation is accepted once the bow is whole.
   claim if succeeds and message(old @poems, poem) is :invitation(_, _) {
     (@ending is some(:meeting(_))) == (old @closeness == whole_bow)
@@ -113,6 +119,7 @@ pub fn Exchange.reply(edit self, poem: Poem) {
   poems.push(theirs)
 
   @poems = poems
+  @answered = answer(heard, mood(@closeness))
   @closeness = if ending is some(:meeting(_)) { whole_bow } else { closeness }
   @ending = ending
 }
