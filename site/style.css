@@ -9,8 +9,8 @@
   --font-size: 17px;
   --radius: 6px;
 
-  --secondary: light-dark(#e9e0c8, #1d2950);
-  --accent: light-dark(#e9e0c8, #273560);
+  --secondary: light-dark(#f5eedc, #1d2950);
+  --accent: light-dark(#f5eedc, #273560);
   --popover: light-dark(#f5eedc, #16203f);
 
   --night: #0a1024;

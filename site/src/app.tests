@@ -1,4 +1,7 @@
-import test_tabs { css, open_tab }
+import test_tabs { BrowserTab, css, open_tab }
+import ./playing { open_midway, write }
+import ./rules/phrase { Feeling, Image }
+import ./rules/phrasebook { all_subjects, phrases_about }
 
 with test_tabs
 
@@ -11,4 +14,79 @@ test "lifting the stone finds a poem, which is still there after a reload" {
   expect lines.size == 3
   tab.reload()
   expect tab.texts(css(".letter .verse p")) == lines
+}
+
+fn stored_count(line: Str) -> Int? {
+  known = all_subjects().flat_map(subject => phrases_about(subject))
+  Int((try known.first_where(phrase => phrase.text == line)).syllables)
+}
+
+// Presses a phrase of this size under the tab that has this name.
+fn add_line(tab: BrowserTab, name: Str, size: Int) {
+  tab.click(css("[role=tab] .name", text: name))
+  tab.click(
+    css(".phrase[aria-label$=', {size} syllables']:not([aria-label$=', {size} syllables'] ~ *)")
+  )
+}
+
+fn image_meaning(tab: BrowserTab, feeling: Str) -> Text? {
+  tab.texts(css(".image .name"))[try tab.texts(css(".image small")).find(feeling)]
+}
+
+// Chooses the subjects of three lines, by nothing but what the page shows and hints.
+fn plan_reply(tab: BrowserTab) -> [Text; 3] {
+  advice = tab.texts(css(".next"))[0]
+  if advice.starts_with("To ask") {
+    named = Image.all.filter(image => advice.contains(image.name))
+    return ["and, but…", named[0].name, named[1].name]
+  }
+
+  tab.click("Hint")
+  hint = tab.texts(css(".letter em"))[0]
+  hoped = Feeling.all.last_where(feeling => hint.contains(feeling.name)) else panic("no hint")
+  echo = tab.texts(css(".gloss b"))[0]
+  if image_meaning(tab, hoped.name) is some(word) { return [echo, "and, but…", word] }
+  [echo, image_meaning(tab, "") else panic("no image is free"), hoped.name]
+}
+
+test "someone who follows the page's own advice comes to a meeting" {
+  set_time_limit(120s)
+  tab = open_tab("/")
+  tab.click("Katauta, 5–7–7")
+  tab.click("Lift the stone")
+  while tab.count(css(".finale")) == 0 {
+    expect tab.texts(css(".letter .verse p")).map(line => stored_count(line))
+      == [some(5), some(7), some(7)]
+    for line, name in plan_reply(tab) { add_line(tab, name, [5, 7, 7][line]) }
+    tab.click("Leave it under the stone")
+  }
+
+  expect tab.texts(css("h1")) == ["A meeting"]
+}
+
+test "a saved poem that breaks its pattern is never shown" {
+  tab = open_midway(["moth heron sorrow"])
+  expect tab.is_visible("The first night")
+  saved = tab.stored(:local, "waterfall") else panic("nothing was saved")
+  tab.store(:local, "waterfall", saved.replace(`"syllables":7`, `"syllables":6`))
+  tab.reload()
+  expect tab.is_visible("Lift the stone")
+}
+
+test "pressing things at random breaks nothing" {
+  set_time_limit(120s)
+  tab = open_midway(["bell - longing", "pine - promise", "moth fox gladness"], closeness: 15)
+  tab.run_random_steps(150)
+}
+
+test "every screen fits a phone" {
+  set_time_limit(120s)
+  tab = open_tab("/")
+  tab.resize(360, 720)
+  expect not tab.overflows_horizontally(css("html"))
+  tab.click("Lift the stone")
+  write(tab, ["the water goes on", "moonlight bending through the spray"])
+  expect not tab.overflows_horizontally(css("html"))
+  tab.click("The book so far")
+  expect not tab.overflows_horizontally(css(".book"))
 }

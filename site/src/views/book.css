@@ -11,7 +11,7 @@
 .book::backdrop { background: #050816e6; backdrop-filter: blur(6px) }
 
 .pages { display: grid; min-height: min(31rem, 100dvh - 8rem); margin: 0; outline: none }
-nav { display: flex; align-items: center; gap: 0.4rem; margin-top: 0.9rem }
+nav { display: flex; flex-wrap: wrap; align-items: center; gap: 0.4rem; margin-top: 0.9rem }
 nav button { font-weight: 400 }
 
 /* The cover is indigo cloth, stitched down its spine. */
@@ -91,6 +91,8 @@ nav button { font-weight: 400 }
 @media (max-width: 720px) {
   .spread { grid-template-columns: 1fr; background: var(--paper) }
   .page { padding: 1rem }
+  nav { gap: 0.2rem }
+  nav .ghost { padding-inline: 0.5rem }
   .poem { grid-template-rows: auto 1fr auto; border-bottom: 1px solid #0002 }
   .page:has(+ .continued) { padding-bottom: 0.7rem }
   .continued { padding-top: 0 }
