@@ -8,6 +8,7 @@
   --font-heading: var(--font-sans);
   --font-size: 17px;
   --radius: 6px;
+  --verse-size: 1.3rem;
 
   --secondary: light-dark(#f5eedc, #1d2950);
   --accent: light-dark(#f5eedc, #273560);
@@ -30,7 +31,7 @@
 body { background: var(--night) }
 h1, h2, h3 { font-weight: 400; letter-spacing: 0 }
 
-.glyph {
+.drawing {
   width: 2.1rem;
   height: 2.1rem;
   flex: none;
@@ -86,6 +87,17 @@ h1, h2, h3 { font-weight: 400; letter-spacing: 0 }
   max-width: 60rem;
   margin-inline: auto;
   padding: 1.1rem 2rem 1.1rem 1.4rem;
+}
+
+/* On a phone, a new screen scrolls to where both the moonbow and the poem can be seen. */
+#heading { scroll-margin-top: 21rem }
+
+@media (min-width: 1700px) and (min-height: 920px) {
+  :root { font-size: 118%; --font-size: 20px }
+}
+
+@media (max-width: 1200px) {
+  :root { --verse-size: 1.1rem }
 }
 
 @media (max-width: 1020px) {

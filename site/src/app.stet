@@ -12,7 +12,7 @@ import ./walk
 const config = site.Config { base: "./" }
 
 view Page() {
-  <div id="top" class="night dark">
+  <div class="night dark">
     <div class="picture">
       <Scene exchange={walk.desk?.exchange}/>
       if walk.desk is some(desk) and desk.exchange.ending is none {

@@ -63,5 +63,5 @@ action show_top() {
 
   await next_draw()
   Window.focus("heading")
-  Window.scroll_to("top")
+  Window.scroll_to("heading")
 }

@@ -91,7 +91,7 @@ nav button { font-weight: 400 }
 @media (max-width: 720px) {
   .spread { grid-template-columns: 1fr; background: var(--paper) }
   .page { padding: 1rem }
-  nav { gap: 0.2rem }
+  nav { position: sticky; bottom: -0.5rem; gap: 0.2rem; margin: 0; padding-block: 0.6rem; background: var(--night) }
   nav .ghost { padding-inline: 0.5rem }
   .poem { grid-template-rows: auto 1fr auto; border-bottom: 1px solid #0002 }
   .page:has(+ .continued) { padding-bottom: 0.7rem }

@@ -9,9 +9,9 @@ header button { min-height: 0; font-size: 0.8rem; line-height: 1; color: var(--f
   display: flex;
   flex-wrap: wrap;
   align-items: center;
-  column-gap: 0.3em;
+  column-gap: 0.45em;
   min-height: 2.5rem;
-  font-size: 1.3rem;
+  font-size: var(--verse-size);
   box-shadow: 0 1px #26263722;
 }
 
@@ -20,22 +20,24 @@ header button { min-height: 0; font-size: 0.8rem; line-height: 1; color: var(--f
 .placed { width: auto; padding: 0; border-radius: 2px; font: inherit; color: inherit; cursor: pointer }
 .placed:hover { text-decoration: line-through 1px; background: none }
 
+/* The drops sit on the rule, so that a long line can pass over them. */
 .measure {
   display: flex;
-  flex: 1;
-  align-items: center;
+  flex: 1 1 0;
+  align-items: end;
   justify-content: end;
   gap: 4px;
   width: auto;
-  min-width: max-content;
-  min-height: 2.2rem;
-  padding: 0 2px;
+  min-width: 0;
+  min-height: 2.5rem;
+  padding: 0 0 2px;
   cursor: text;
 }
 
 .drop {
-  width: 8px;
-  height: 8px;
+  flex: none;
+  width: 7px;
+  height: 7px;
   border: 1px solid var(--faded-ink);
   border-radius: 0 50% 50% 50%;
   rotate: 45deg;

@@ -19,6 +19,7 @@ test "your invitation sets the hour and the place, and a second walker comes" {
   tab.click("Leave it under the stone")
 
   expect tab.texts(css("h1")) == ["A meeting"] and tab.count(css(".walker")) == 2
+  expect tab.texts(css(".finale > small")) == ["bell: longing · pine: promise"]
   expect tab.texts(css(".finale > p"))[0]
     == "You never asked, not in words. But the bell was longing and the pine was a promise, so as the night bell fades, you go up to the bent pine."
 }

@@ -15,5 +15,5 @@ pub table strokes(image: Image) -> Str {
 }
 
 pub view Glyph(image: Image) {
-  <svg class="glyph" viewBox="0 0 48 48" aria-hidden="true"><path d={strokes(image)}/></svg>
+  <svg class="drawing" viewBox="0 0 48 48" aria-hidden="true"><path d={strokes(image)}/></svg>
 }

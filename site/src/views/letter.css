@@ -16,7 +16,7 @@ li { margin: 0 }
 }
 
 .their-image:hover { background: var(--dusk) }
-.their-image :global(.glyph) { width: 1.45rem; height: 1.45rem; stroke-width: 2.4; color: var(--gold) }
+.their-image :global(.drawing) { width: 1.45rem; height: 1.45rem; stroke-width: 2.4; color: var(--gold) }
 .gloss { flex: 1 }
 .gloss b { margin-right: 0.2rem; font-weight: 400; color: var(--moonlight) }
 

@@ -19,6 +19,10 @@ hgroup p { margin: 0; font-style: italic; color: var(--dim) }
 }
 
 footer { display: flex; flex-wrap: wrap; align-items: center; justify-content: space-between; gap: 0.6rem }
+
+/* Once a poem is ready, the button that leaves it is always in sight. */
+footer:has(.primary:enabled) { position: sticky; bottom: 0; padding-block: 0.5rem; margin-block: -0.5rem; background: var(--night) }
+
 footer .ghost { font-weight: 400; color: var(--dim) }
 footer .primary { padding: 0.6rem 1.3rem; font-size: 1.05rem }
 

@@ -90,13 +90,13 @@ view Walker(x: Int) {
 
 table haunt(image: Image) -> (Int, Int) {
   :heron   => (130, 742)
-  :lantern => (492, 400)
+  :lantern => (470, 390)
   :moth    => (420, 226)
   :bridge  => (308, 288)
   :pine    => (112, 364)
   :bell    => (306, 196)
   :plum    => (190, 432)
-  :frost   => (506, 500)
+  :frost   => (486, 486)
   :boat    => (462, 738)
   :fox     => (92, 490)
 }

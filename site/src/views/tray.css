@@ -28,13 +28,19 @@
   color: var(--dim);
 }
 
+.tray :global([role="tab"]:not(:has(svg))) {
+  margin-top: 0.3rem;
+  border-radius: 1rem;
+  box-shadow: inset 0 0 0 1px var(--haze);
+}
+
 .tray :global([role="tab"]:hover) { background: var(--dusk) }
 .tray :global([role="tab"][aria-selected="true"]) { background: var(--haze); color: #fff }
 .tray :global([role="tabpanel"]) { margin: 0; padding: 0.6rem 0 0 }
 
 .image { display: grid; justify-items: center; line-height: 1.15 }
 .image small { min-height: 1.15em; font-size: 0.8rem; font-style: italic; color: var(--gold) }
-.meaningful :global(.glyph) { color: var(--gold) }
+.meaningful :global(.drawing) { color: var(--gold) }
 .feeling { font-style: italic; color: #f3b3a6 }
 
 .phrases { display: flex; flex-wrap: wrap; gap: 0.35rem }
@@ -66,7 +72,11 @@
 
 .obstacle { min-height: 1.5em; margin: 0.3rem 0 0; font-size: 0.88rem; color: var(--dim) }
 
+@media (max-width: 1200px) {
+  .tray :global([role="tab"]) { font-size: 0.8rem }
+}
+
 @media (max-width: 720px) {
   .tray :global([role="tablist"]) { grid-template-columns: repeat(5, minmax(0, 1fr)) }
-  .tray :global([role="tab"]) { min-height: 2.3rem; font-size: 0.84rem }
+  .tray :global([role="tab"]) { min-height: 2.3rem }
 }

@@ -11,7 +11,7 @@ pub view Welcome() {
   <div class="welcome">
     <h1 id="heading" tabindex="-1">"Poems Left " <em>"at the Waterfall"</em></h1>
     <p class="lead">
-      "For nine nights the moon is bright enough to make a rainbow in the spray. Someone else walks here after dark, and has left three lines under a stone."
+      "For nine nights the moon is bright enough to make a rainbow in the spray. Someone else walks here after dark, and has left three lines under a stone. Answer them, until one of you can ask to meet without ever saying so."
     </p>
     <ol class="lesson">
       <li>
