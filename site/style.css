@@ -10,8 +10,8 @@
   --radius: 6px;
   --verse-size: 1.3rem;
 
-  --secondary: light-dark(#f5eedc, #1d2950);
-  --accent: light-dark(#f5eedc, #273560);
+  --secondary: light-dark(#f5eedc, #1a2547);
+  --accent: light-dark(#f5eedc, #202c54);
   --popover: light-dark(#f5eedc, #16203f);
 
   --night: #0a1024;

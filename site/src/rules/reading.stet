@@ -12,6 +12,12 @@ pub fn sense_of(earlier: [Poem], poem: Poem, subject: Subject) -> Feeling? {
   }
 }
 
+// The reader and the glossary agree about every image in every poem.
+pub proof fn reads_as_glossed(poems: [Poem], at: Size, image: Image) {
+  require at < poems.size
+  claim sense_of(poems[..at], poems[at], :image(image)) == meaning(poems[..at + 1], image)
+}
+
 pub fn says(earlier: [Poem], poem: Poem, feeling: Feeling) -> Bool {
   poem.subjects().any(subject => sense_of(earlier, poem, subject) == feeling)
 }

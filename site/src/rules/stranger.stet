@@ -19,7 +19,7 @@ pub fn confidences(stranger: Stranger) -> [Feeling; nights] {
 }
 
 pub fn answer(heard: Message, mood: Mood) -> Feeling {
-  // The stranger never meets what you say with something that would hurt.
+  // Nothing that you say is answered by parting, and a sorrow or an apology is always comforted.
   claim result != :parting
   claim if heard is :feeling(:sorrow | :apology) { result == :comfort }
 
