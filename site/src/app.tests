@@ -16,6 +16,13 @@ test "lifting the stone finds a poem, which is still there after a reload" {
   expect tab.texts(css(".letter .verse p")) == lines
 }
 
+test "the fifth night has a full moon, and its own trace of the stranger" {
+  tab = open_midway(List.filled(9, "moth heron sorrow"))
+  expect tab.texts(css("hgroup > *"))
+    == ["The fifth night", "It is tied with a length of kitchen string."]
+  expect tab.attribute(css(".moon"), "d") == "M0 -34A34 34 0 0 1 0 34A34.0 34 0 0 1 0 -34"
+}
+
 fn stored_count(line: Str) -> Int? {
   known = all_subjects().flat_map(subject => phrases_about(subject))
   Int((try known.first_where(phrase => phrase.text == line)).syllables)

@@ -54,6 +54,13 @@ test "the next night says how your poem was read, and why the moonbow grew" {
   expect tab.attribute(css(".band:last-child"), "stroke-dasharray") == "8 16"
 }
 
+test "an echo alone is noticed, though it doesn't meet their hope" {
+  tab = open_midway(["moth heron sorrow"])
+  send(tab, ["a moth on my sleeve", "a pale bow over the pool", "the water goes on"])
+  expect tab.has_text(css(".letter .margin p"), "They found no meaning in your poem.")
+  expect tab.is_visible("You took up their image, but didn't meet their hope.")
+}
+
 test "a careless reply shrinks the moonbow" {
   tab = open_midway(["moth heron sorrow"], closeness: 5)
   send(tab, ["the water goes on", "I laughed the whole way uphill", "colors in the spray"])
@@ -73,6 +80,7 @@ test "an invitation that is too soon is flagged before it is left, and explained
   expect preview_of(tab)[2] == "This asks them to meet you, though the moonbow isn't whole."
   send(tab, ["the water goes on"])
   expect tab.has_text(css(".letter .margin p"), "but it is too soon")
+  expect tab.is_visible("You ignored their images, but met their hope without a plain word.")
 }
 
 test "once the bow is whole, the caption names the two images that would ask" {

@@ -65,6 +65,21 @@ test "the stranger asks if you don't, and a promise says yes" {
     == Ending.meeting(Meeting { place: :pine, hour: :bell, proposer: :stranger })
 }
 
+test "the stranger leaves the first chance of asking to you" {
+  var exchange = with_both_words(whole_bow - 1)
+  exchange.reply(haiku("- fox -"))
+  expect exchange.closeness == whole_bow and exchange.latest_message() is :feeling(_)
+}
+
+test "the stranger goes on to confide in you, or to doubt you if you drew away" {
+  history = ["fox - sorrow", "pine - comfort", "- fox -"]
+  var kind = midway(history), careless = midway(history)
+  kind.reply(haiku("pine - fox"))
+  careless.reply(haiku("moth - sorrow"))
+  expect kind.latest_says() == [Feeling.gladness, Feeling.comfort]
+  expect careless.latest_says() == [Feeling.comfort, Feeling.doubt]
+}
+
 test "parting is a warning in plain words, and a farewell as an image alone" {
   var exchange = with_both_words(10)
   exchange.reply(haiku("fox boat parting"))
