@@ -1,6 +1,6 @@
 // How the stranger turns what they mean into a poem, with one phrase to a line.
 import random { Rng }
-import ./glossary { images_for, meaning }
+import ./glossary { images_for, meaning, pairing_of }
 import ./phrase { Feeling, Image, Phrase, Subject, Syllables }
 import ./phrasebook { phrases_about }
 import ./poem { Pattern, Poem }
@@ -25,6 +25,12 @@ pub fn compose(
   }
 
   poem = set_down(poems, pattern, subjects, edit rng)
+
+  // A plain feeling settles on the spare image, and so leaves the known words as they were.
+  prove if subjects[2] is :feeling(_) and subjects[1] is :image(spare) {
+    pairing_of(poem.subjects())?.image == spare
+  }
+
   prove any line in 0..3 { sense_of(poems, poem, poem.subjects()[line]) == answer }
   prove if own == Feeling.parting { sense_of(poems, poem, poem.subjects()[2]) == own }
   poem

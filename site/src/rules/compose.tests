@@ -1,4 +1,3 @@
-import ./glossary { pairing_of }
 import ./samples { haiku, poem_on }
 
 fn written(history: [Str], answer: Feeling, own: Feeling?) -> List<Subject> {

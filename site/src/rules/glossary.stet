@@ -73,6 +73,7 @@ pub fn entries(poems: [Poem], image: Image) -> List<Entry> {
 
   var found = List<Entry>()
   for at, poem in poems {
+    // The latest entry is always what the image has come to mean so far.
     invariant found.last()?.meaning == meaning(poems[..at], image)
 
     given = gives(poem, image) else continue
