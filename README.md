@@ -16,7 +16,7 @@ Choose a pattern and lift the stone. Pick phrases from the tray until each line 
 - **Meanings.** A plain feeling settles on the nearest image before it, or else on the first one after it. The image keeps that meaning until either of you sets another feeling beside it. A reply may say only one feeling plainly.
 - **Their images.** Echo one by using it, turn it by giving it a new feeling, or ignore it.
 - **Their answer.** The stranger answers the feeling that your poem ends on, more warmly as the moonbow grows. If that answer already has an image, they use the image alone, and may add something of their own.
-- **The moonbow** starts at 3 of 15. Echoing or turning an image adds 1, and ignoring them all costs 1. Giving what they hope for (see Hint) adds 2, or 3 with no plain feeling. A feeling that stings, such as gladness at their sorrow, costs 2.
+- **The moonbow** starts at 4 of 15. Echoing or turning an image adds 1, and ignoring them all costs 1. Giving what they hope for (see Hint) adds 2, or 3 with no plain feeling. A feeling that stings, such as gladness at their sorrow, costs 2.
 - **A meeting.** A poem with no plain feeling, whose images mean longing and promise, is an invitation. It is accepted if the moonbow is whole. If you hold back, the stranger may ask, and a reply that ends on promise says yes.
 - **A farewell** comes if a poem with no plain feeling has an image that means parting, if the moonbow goes out, or if your ninth reply brings no meeting.
 

@@ -4,7 +4,7 @@ import ./poem { Poem }
 import ./reading { images_in, is_wordless, last_feeling, says }
 
 pub const whole_bow = 15
-pub const first_closeness = 3
+pub const first_closeness = 4
 
 pub type Closeness = Int where 0 <= it <= whole_bow
 
@@ -71,6 +71,9 @@ fn fit_of(earlier: [Poem], reply: Poem, asked: Feeling) -> Fit {
 pub fn Reception.move(self, closeness: Closeness) -> Closeness {
   // A reply that is both attentive and kind never drives the stranger away.
   claim if @is_attentive and @fit != :stung { result >= closeness and result > 0 }
+
+  // No one reply loses a stranger from where they began. Below that, the page gives a warning.
+  claim closeness < first_closeness or result > 0
 
   attention = if @is_attentive { 1 } else { -1 }
   (closeness + attention + @fit.worth).clamp(0, whole_bow)

@@ -89,9 +89,15 @@ test "parting is a warning in plain words, and a farewell as an image alone" {
   expect exchange.latest_says().has(:sorrow)
 }
 
-test "a stranger who is ignored three times leaves" (stranger: Stranger, seed: u32) {
+test "one clumsy first reply doesn't end the exchange" {
+  var exchange = Exchange(:baker, :haiku, 3)
+  exchange.reply(haiku("- - gladness"))
+  expect exchange.closeness == 1 and exchange.ending is none
+}
+
+test "a stranger who is ignored four times leaves" (stranger: Stranger, seed: u32) {
   var exchange = Exchange(stranger, :haiku, seed)
-  for _ in 0..3 { exchange.reply(haiku("- - -")) }
+  for _ in 0..4 { exchange.reply(haiku("- - -")) }
   expect exchange.ending == Ending.farewell(:estranged)
 }
 
