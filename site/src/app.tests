@@ -80,6 +80,23 @@ test "a saved poem that breaks its pattern is never shown" {
   expect tab.is_visible("Lift the stone")
 }
 
+test "a saved exchange that answers a reply you never wrote is set aside" {
+  tab = open_midway(["moth heron sorrow"])
+  saved = tab.stored(:local, "waterfall") else panic("nothing was saved")
+  damaged = saved.replace(`"seed":7`, `"seed":7,"answered":"comfort"`)
+  tab.store(:local, "waterfall", damaged)
+  tab.reload()
+  tab.click("Lift the stone")
+  expect tab.texts(css("h1")) == ["The first night"]
+  expect tab.stored(:local, "waterfall.unread") == damaged
+}
+
+test "an exchange that was saved before answers were kept is still loaded" {
+  tab = open_midway(["fox - doubt", "fox - wonder", "moth heron sorrow"])
+  expect tab.stored(:local, "waterfall") is some(saved) and not saved.contains("answered")
+  expect tab.texts(css(".letter .margin p")) == ["Their poem ends on sorrow. Hint"]
+}
+
 test "pressing things at random breaks nothing" {
   set_time_limit(120s)
   tab = open_midway(["bell - longing", "pine - promise", "moth fox gladness"], closeness: 15)

@@ -39,6 +39,8 @@ pub type Exchange {
   // The stranger has always written last, and the last night ends the exchange.
   claim @poems.size % 2 == 1 and @poems.size <= 2 * nights + 1
   claim @ending is not none or @poems.size < 2 * nights
+  // There is no answer before your first reply. Older saves have replies but no answer.
+  claim @answered is none or @poems.size >= 3
 
 pub Exchange is Json
 
@@ -65,7 +67,7 @@ pub fn Exchange.latest_message(self) -> Message { message(@poems[..@poems.size -
 
 // Returns your latest poem, and those that came before it.
 pub fn Exchange.your_latest(self) -> ([Poem], Poem) {
-  require @poems.size >= 3
+  proved require @poems.size >= 3
 
   (@poems[..@poems.size - 2], @poems[@poems.size - 2])
 }
