@@ -4,6 +4,10 @@ import ./poem { Poem }
 
 pub data Pairing { image: Image, feeling: Feeling }
 
+spec fn has_image(subjects: [Subject]) -> Bool { subjects.any(it => it is :image(_)) }
+
+spec fn has_feeling(subjects: [Subject]) -> Bool { subjects.any(it => it is :feeling(_)) }
+
 // A plain feeling settles on the nearest image before it. If there is none before it, it settles
 // on the first image after it.
 pub fn pairing_of(subjects: [Subject]) -> Pairing? {
@@ -11,15 +15,27 @@ pub fn pairing_of(subjects: [Subject]) -> Pairing? {
     subjects.has(:image(pairing.image)) and subjects.has(:feeling(pairing.feeling))
   }
 
-  claim (result is not none)
-    == (subjects.any(it => it is :image(_)) and subjects.any(it => it is :feeling(_)))
+  claim (result is not none) == (has_image(subjects) and has_feeling(subjects))
 
-  // An image that comes just before a poem's first plain feeling takes that feeling.
-  claim every at in 1..subjects.size {
-    if subjects[at - 1] is :image(image)
-        and subjects[at] is :feeling(feeling)
-        and not subjects[..at].any(it => it is :feeling(_)) {
-      result == Pairing { image, feeling }
+  // The first plain feeling goes to an image before it, if no other image comes between them.
+  claim every at, subject in subjects {
+    if subject is :feeling(feeling) and not has_feeling(subjects[..at]) {
+      every near in 0..at {
+        if subjects[near] is :image(image) and not has_image(subjects[near + 1..at]) {
+          result == Pairing { image, feeling }
+        }
+      }
+    }
+  }
+
+  // It goes to an image after it, if that is the poem's first image.
+  claim every at, subject in subjects {
+    if subject is :feeling(feeling) and not has_feeling(subjects[..at]) {
+      every near in at + 1..subjects.size {
+        if subjects[near] is :image(image) and not has_image(subjects[..near]) {
+          result == Pairing { image, feeling }
+        }
+      }
     }
   }
 
@@ -31,6 +47,10 @@ pub fn pairing_of(subjects: [Subject]) -> Pairing? {
 
 // Returns the feeling that this poem sets beside the image.
 pub fn gives(poem: Poem, image: Image) -> Feeling? {
+  claim every feeling: Feeling {
+    (result == feeling) == (pairing_of(poem.subjects()) == Pairing { image, feeling })
+  }
+
   pairing = try pairing_of(poem.subjects())
   if pairing.image == image { pairing.feeling } else { none }
 }

@@ -15,6 +15,21 @@ test "a feeling settles on the image before it, or else the one after" {
   expect paired("- apology -") == "nothing"
 }
 
+test "nearness is counted in phrases, whichever lines they are on" {
+  expect paired("moth+heron apology -") == "heron=apology"
+  expect paired("- moth+heron+apology fox") == "heron=apology"
+  expect paired("- moth+apology+heron -") == "moth=apology"
+  expect paired("fox+moth - apology+heron") == "moth=apology"
+  expect paired("-+apology -+heron+moth fox") == "heron=apology"
+  expect paired("- - apology+heron") == "heron=apology"
+}
+
+// The stranger's goodbye is the only poem that can have two.
+test "only the first of two plain feelings settles" {
+  expect paired("heron+comfort - moth+parting") == "heron=comfort"
+  expect paired("comfort parting heron") == "heron=comfort"
+}
+
 test "an entry points to the poem that gave the meaning, and not to one that repeats it" {
   poems = ["moth - -", "heron - apology", "heron - apology", "heron - -"].map(it => haiku(it))
   expect entries(poems, :heron) == [Entry { meaning: :apology, poem: 1 }]

@@ -34,7 +34,13 @@ pub fn Poem.keeps(self, pattern: Pattern) -> Bool {
 pub fn Poem.phrases(self) -> List<Phrase> { @lines[0] + @lines[1] + @lines[2] }
 
 // Returns what each phrase is about, in the order that they are read.
-pub fn Poem.subjects(self) -> List<Subject> { @phrases().map(phrase => phrase.subject) }
+pub fn Poem.subjects(self) -> List<Subject> {
+  claim result == subjects_of(@lines[0]) + subjects_of(@lines[1]) + subjects_of(@lines[2])
+
+  @phrases().map(phrase => phrase.subject)
+}
+
+spec fn subjects_of(line: [Phrase]) -> [Subject] { line.map(phrase => phrase.subject) }
 
 pub fn Poem.line_text(self, line: LineNumber) -> Text {
   @lines[line].map(phrase => phrase.text).join(" ")

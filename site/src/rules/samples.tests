@@ -1,7 +1,7 @@
 // Short ways to write poems in the tests of the rules.
 import ./phrase { Feeling, Image, Phrase, Subject }
 import ./phrasebook { phrases_about }
-import ./poem { Pattern, Poem }
+import ./poem { Line, Pattern, Poem, syllables }
 
 fn subject_named(name: Str) -> Subject {
   if Image.from_name(name) is some(image) { return :image(image) }
@@ -23,7 +23,23 @@ pub fn poem_on(subjects: [Subject], pattern: Pattern = :haiku) -> Poem {
   poem
 }
 
-// Makes a haiku from the subjects of its lines, such as "heron - apology". A dash is scenery.
+// One subject fills its line. Several take two syllables each, and small words make up the rest.
+fn line_on(subjects: [Subject], beats: Int) -> Line {
+  if subjects is [only] { return [phrase_of(only, beats)] }
+  var line: Line = subjects.map(subject => phrase_of(subject, 2))
+  while syllables(line) < beats { line.push(phrase_of(:scenery, 1)) }
+  line
+}
+
+// Makes a haiku from the subjects of its lines, such as "heron - apology". A dash is scenery, and
+// a plus joins phrases that share a line, as in "moth+heron - apology+fox".
 pub fn haiku(names: Str) -> Poem {
-  poem_on(names.split(' ').list().map(name => subject_named(name)))
+  var poem = Poem {}
+  for line, joined in names.split(' ').list() {
+    subjects = joined.split('+').list().map(name => subject_named(name))
+    poem.lines[line] = line_on(subjects, Pattern.haiku.beats[line])
+  }
+
+  if not poem.keeps(:haiku) { panic("{names} doesn't fit in a haiku") }
+  poem
 }
