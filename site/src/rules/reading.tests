@@ -21,6 +21,23 @@ test "a poem asks for an answer to the feeling that it ends on" {
   expect heard("- wonder heron") == :feeling(:wonder)
 }
 
+test "a line of several phrases is read to its end" {
+  expect heard("- - heron+bell") == :feeling(:longing)
+  expect heard("- - bell+heron") == :feeling(:apology)
+  expect heard("bell+heron -+moth+- fox+-") == :feeling(:apology)
+  expect heard("- moth+wonder+bell -") == :feeling(:longing)
+  expect heard("bell moth+wonder heron+moth") == :feeling(:wonder)
+  expect heard("- bell+moth+pine -") == :invitation(:pine, :bell)
+  expect heard("- bell+pine+wonder -") == :feeling(:wonder)
+  expect heard("- bell+boat+pine -") == :goodbye
+}
+
+test "an image that is turned has its new meaning all through the poem" {
+  expect heard("heron+comfort bell heron") == :feeling(:comfort)
+  expect last_feeling(history(), haiku("comfort+heron - -")) == Feeling.comfort
+  expect not says(history(), haiku("heron bell heron+comfort"), :apology)
+}
+
 test "an invitation needs both images, and no plain words" {
   expect heard("bell - pine") == :invitation(:pine, :bell)
   expect heard("pine bell heron") == :invitation(:pine, :bell)
