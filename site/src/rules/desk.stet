@@ -15,6 +15,8 @@ pub type Desk {
   claim every line in 0..3 {
     syllables(@draft.lines[line]) <= @exchange.pattern.beats[line]
   }
+  // A draft says at most one feeling plainly, so a finished one is never refused for that.
+  claim @draft.plain_feelings() <= 1
 
 pub Desk is Json
 
@@ -40,6 +42,11 @@ fn Desk.line_with_room(self, size: Int) -> LineNumber? {
 
 // A poem has at most one plain feeling. Anything more has to be said by images.
 pub fn Desk.can_add(self, phrase: Phrase) -> Bool {
+  claim result
+    == (@exchange.ending is none
+      and (phrase.subject is not :feeling(_) or is_wordless(@draft))
+      and any line in 0..3 { @room(line) >= phrase.syllables })
+
   is_second_feeling = phrase.subject is :feeling(_) and not is_wordless(@draft)
   @exchange.ending is none
     and not is_second_feeling
@@ -47,6 +54,18 @@ pub fn Desk.can_add(self, phrase: Phrase) -> Bool {
 }
 
 pub fn Desk.add(edit self, phrase: Phrase) {
+  // A phrase that fits goes on the end of one line, and nothing else is written.
+  claim @exchange == old @exchange
+  claim if old @can_add(phrase) {
+    any line in 0..3 {
+      @draft.lines[line] == old @draft.lines[line] + [phrase] and every other in 0..3 {
+        other == line or @draft.lines[other] == old @draft.lines[other]
+      }
+    }
+  } else {
+    identical(self, old self)
+  }
+
   if not @can_add(phrase) { return }
   line = @line_with_room(phrase.syllables) else return
   @draft.lines[line].push(phrase)

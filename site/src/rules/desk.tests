@@ -39,6 +39,17 @@ test "a second plain feeling waits until the first is taken back" {
   expect desk.text() == "I miss you /  / "
 }
 
+test "a saved draft or reply with two plain feelings can't be read" {
+  var desk = fresh_desk()
+  desk.add_all(["gray heron", "at dusk", "a pine", "you are not alone", "the water goes on"])
+  for _ in 0..2 {
+    saved = json.encode(desk)
+    damaged = saved.replace(json.encode(phrase("at dusk")), json.encode(phrase("sorry")))
+    expect json.try_decode<Desk>(saved) == desk and json.try_decode<Desk>(damaged) is none
+    desk.send()
+  }
+}
+
 type Step = add(Subject, u8) | take_back(LineNumber, u8) | choose(LineNumber) | send
 
 test "any draft can be finished with small words, and sent just once" (

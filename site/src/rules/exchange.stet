@@ -22,7 +22,7 @@ pub Farewell is Json
 pub type Ending = meeting(Meeting) | farewell(Farewell)
 pub Ending is Json
 
-pub type Refusal = has_ended | breaks_pattern
+pub type Refusal = has_ended | breaks_pattern | too_plain
 
 pub type Exchange {
   pub readonly stranger: Stranger,
@@ -39,6 +39,8 @@ pub type Exchange {
   // The stranger has always written last, and the last night ends the exchange.
   claim @poems.size % 2 == 1 and @poems.size <= 2 * nights + 1
   claim @ending is not none or @poems.size < 2 * nights
+  // Each of your replies says at most one feeling plainly.
+  claim every place, poem in @poems { place % 2 == 0 or poem.plain_feelings() <= 1 }
   // There is no answer before your first reply. Older saves have replies but no answer.
   claim @answered is none or @poems.size >= 3
 
@@ -74,7 +76,7 @@ pub fn Exchange.your_latest(self) -> ([Poem], Poem) {
 
 // Leaves your poem under the stone, and takes the stranger's answer from there.
 pub fn Exchange.reply(edit self, poem: Poem) {
-  claim succeeds == (old @ending is none and poem.keeps(@pattern))
+  claim succeeds == (old @ending is none and poem.keeps(@pattern) and poem.plain_feelings() <= 1)
   claim if fails { identical(self, old self) }
   claim @pattern == old @pattern
 
@@ -112,6 +114,7 @@ pub fn Exchange.reply(edit self, poem: Poem) {
 
   if @ending is not none { fail Refusal.has_ended }
   if not poem.keeps(@pattern) { fail Refusal.breaks_pattern }
+  if poem.plain_feelings() > 1 { fail Refusal.too_plain }
 
   heard = message(@poems, poem)
   closeness = reception(@poems, poem).move(@closeness)

@@ -37,6 +37,13 @@ test "a poem in another pattern is refused" {
   expect exchange.reply(Poem {}) fails Refusal.breaks_pattern
 }
 
+test "a reply with two plain feelings is refused, on one line or on two" {
+  var exchange = midway(["moth heron sorrow"])
+  expect exchange.reply(haiku("comfort heron promise")) fails Refusal.too_plain
+  expect exchange.reply(haiku("heron comfort+comfort -")) fails Refusal.too_plain
+  expect exchange.reply(haiku("heron+moth comfort+fox -")) succeeds
+}
+
 test "an invitation is accepted in your own images, and then nothing more can be left" {
   var exchange = with_both_words(whole_bow)
   exchange.reply(haiku("pine - bell"))
@@ -147,7 +154,13 @@ test "the stranger never invites or says goodbye by accident" (
 ) {
   var exchange = Exchange(stranger, pattern, seed)
   for turn in turns {
-    exchange.reply(if turn is some(it) { poem_on(it, pattern) } else { thoughtful_reply(exchange) })
+    var poem = if turn is some(it) { poem_on(it, pattern) } else { thoughtful_reply(exchange) }
+    if poem.subjects().count(it => it is :feeling(_)) > 1 {
+      expect exchange.reply(poem) fails Refusal.too_plain
+      poem = thoughtful_reply(exchange)
+    }
+
+    exchange.reply(poem)
     if exchange.ending is not none { break }
     expect exchange.latest_message() is :feeling(_) | :invitation(_, _)
     expect exchange.latest_message() is not :invitation(_, _) or exchange.closeness == whole_bow

@@ -42,6 +42,15 @@ pub fn Poem.subjects(self) -> List<Subject> {
 
 spec fn subjects_of(line: [Phrase]) -> [Subject] { line.map(phrase => phrase.subject) }
 
+// Counts the phrases that say a feeling plainly.
+pub fn Poem.plain_feelings(self) -> Int {
+  claim result == @subjects().count(subject => subject is :feeling(_))
+
+  plain_in(@lines[0]) + plain_in(@lines[1]) + plain_in(@lines[2])
+}
+
+fn plain_in(line: Line) -> Int { line.count(phrase => phrase.subject is :feeling(_)) }
+
 pub fn Poem.line_text(self, line: LineNumber) -> Text {
   @lines[line].map(phrase => phrase.text).join(" ")
 }
