@@ -1,7 +1,7 @@
 // How a reply brings the stranger closer, or doesn't. The page draws closeness as the moonbow.
-import ./phrase { Feeling }
+import ./phrase { Feeling, Image }
 import ./poem { Poem }
-import ./reading { images_in, is_wordless, last_feeling, says }
+import ./reading { ends_on, images_in, is_wordless, last_feeling, says, stance }
 
 pub const whole_bow = 15
 pub const first_closeness = 4
@@ -51,7 +51,18 @@ pub data Reception { is_attentive: Bool, fit: Fit }
 
 // `earlier` ends with the stranger's poem that is being replied to.
 pub fn reception(earlier: [Poem], reply: Poem) -> Reception {
-  theirs = earlier.last() else panic("the stranger always writes first")
+  proved require not earlier.is_empty()
+  spec before = earlier[..earlier.size - 1]
+  spec letter = earlier[earlier.size - 1]
+  claim result.is_attentive == any image: Image {
+    letter.subjects().has(:image(image)) and stance(earlier, reply, image) != :ignore
+  }
+
+  claim every feeling: Feeling {
+    if ends_on(before, letter, feeling) { result.fit.worth == worth_of(earlier, reply, feeling) }
+  }
+
+  theirs = earlier[earlier.size - 1]
   is_attentive = images_in(theirs).any(image => images_in(reply).has(image))
   asked = last_feeling(earlier[..earlier.size - 1], theirs)
   fit = if asked is some(feeling) { fit_of(earlier, reply, feeling) } else { :missed }
@@ -59,7 +70,18 @@ pub fn reception(earlier: [Poem], reply: Poem) -> Reception {
 }
 
 // A reply that gives what was hoped for is forgiven whatever else it says, except for parting.
+spec fn worth_of(earlier: [Poem], reply: Poem, asked: Feeling) -> Int {
+  if says(earlier, reply, :parting) { return -2 }
+  if any hoped in hopes(asked) { says(earlier, reply, hoped) } {
+    return if is_wordless(reply) { 3 } else { 2 }
+  }
+
+  if any said: Feeling { says(earlier, reply, said) and stings(asked, said) } { -2 } else { 0 }
+}
+
 fn fit_of(earlier: [Poem], reply: Poem, asked: Feeling) -> Fit {
+  claim result.worth == worth_of(earlier, reply, asked)
+
   said = Feeling.all.filter(feeling => says(earlier, reply, feeling))
   if said.any(feeling => hopes(asked).has(feeling)) and not said.has(:parting) {
     return if is_wordless(reply) { :met_wordlessly } else { :met }
@@ -69,6 +91,9 @@ fn fit_of(earlier: [Poem], reply: Poem, asked: Feeling) -> Fit {
 }
 
 pub fn Reception.move(self, closeness: Closeness) -> Closeness {
+  spec sum = closeness + @fit.worth + if @is_attentive { 1 } else { -1 }
+  claim result == min(max(sum, 0), 15)
+
   // A reply that is both attentive and kind never drives the stranger away.
   claim if @is_attentive and @fit != :stung { result >= closeness and result > 0 }
 

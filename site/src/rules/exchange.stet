@@ -48,6 +48,7 @@ pub Exchange is Json
 
 pub fn Exchange.new(stranger: Stranger, pattern: Pattern, seed: u32) -> Exchange {
   claim result.pattern == pattern and result.poems.size == 1 and result.ending is none
+  claim result.closeness == 4 and result.stranger == stranger and result.seed == seed
 
   var rng = random.stream(seed, 0)
   first = compose([], pattern, confidences(stranger)[0], none, edit rng)
@@ -78,7 +79,7 @@ pub fn Exchange.your_latest(self) -> ([Poem], Poem) {
 pub fn Exchange.reply(edit self, poem: Poem) {
   claim succeeds == (old @ending is none and poem.keeps(@pattern) and poem.plain_feelings() <= 1)
   claim if fails { identical(self, old self) }
-  claim @pattern == old @pattern
+  claim @pattern == old @pattern and @stranger == old @stranger and @seed == old @seed
 
   // What was written stays written.
   claim if succeeds { @poems == old @poems + [poem, @latest()] }
@@ -94,6 +95,16 @@ pub fn Exchange.reply(edit self, poem: Poem) {
 
   claim if succeeds {
     @answered == answer(message(old @poems, poem), mood(old @closeness))
+  }
+
+  // The moonbow moves by how the reply is received, and a meeting makes it whole.
+  claim if succeeds {
+    @closeness
+      == if @ending is some(:meeting(_)) {
+        whole_bow
+      } else {
+        reception(old @poems, poem).move(old @closeness)
+      }
   }
 
   // An invitation is accepted once the bow is whole.
