@@ -18,6 +18,13 @@ pub fn compose(
   claim says(poems, result, answer)
   claim if own == Feeling.parting { says(poems, result, :parting) }
 
+  // The feelings that can end an exchange are never said by accident.
+  claim every feeling: Feeling {
+    if feeling is :longing | :promise | :parting and says(poems, result, feeling) {
+      feeling == answer or own == feeling
+    }
+  }
+
   subjects = if word_for(poems, answer, edit rng) is some(word) {
     with_known_word(poems, word, own, edit rng)
   } else {
@@ -108,6 +115,11 @@ fn reluctance(poems: [Poem], image: Image, feeling: Feeling) -> Int {
 // A first line echoes one of your images if it can, and otherwise offers a fresh one to play with.
 // It leaves alone the feelings that could turn a poem into an invitation or a goodbye.
 fn opening(poems: [Poem], in_use: [Image], edit rng: Rng) -> Subject {
+  claim result is not :feeling(_)
+  claim if result is :image(image) {
+    meaning(poems, image) is not some(:longing | :promise | :parting)
+  }
+
   echo = latest_images(poems).last_where(image => {
     not in_use.has(image) and meaning(poems, image) is not some(:longing | :promise | :parting)
   })

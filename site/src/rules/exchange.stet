@@ -6,7 +6,7 @@ import ./compose { compose, compose_invitation, word_for }
 import ./glossary { images_for }
 import ./phrase { Feeling, Image }
 import ./poem { Pattern, Poem }
-import ./reading { Message, message, says }
+import ./reading { Message, ends_on, is_wordless, message, says }
 import ./stranger { Stranger, answer, confidences, nights }
 
 pub type Walker = you | stranger
@@ -43,6 +43,10 @@ pub type Exchange {
   claim every place, poem in @poems { place % 2 == 0 or poem.plain_feelings() <= 1 }
   // There is no answer before your first reply. Older saves have replies but no answer.
   claim @answered is none or @poems.size >= 3
+  // The stranger asks only when the bow is whole, so they never turn down a yes.
+  claim @ending is not none
+    or @closeness == whole_bow
+    or message(@poems[..@poems.size - 1], @poems[@poems.size - 1]) is not :invitation(_, _)
 
 pub Exchange is Json
 
@@ -118,6 +122,40 @@ pub fn Exchange.reply(edit self, poem: Poem) {
       and message(old @poems, poem) is not :goodbye
   }
 
+  // If they have asked, a reply that ends on promise says yes, unless it is a goodbye. The only
+  // other way to say yes is to ask them back.
+  spec is_goodbye = is_wordless(poem) and says(old @poems, poem, :parting)
+  claim if succeeds and old @latest_message() is :invitation(_, _) {
+    (@ending is some(:meeting(_)))
+      == ((ends_on(old @poems, poem, :promise) and not is_goodbye)
+        or message(old @poems, poem) is :invitation(_, _))
+  }
+
+  // A meeting is at the place and hour of the latest invitation, and credits whoever asked first.
+  claim if succeeds and @ending is some(:meeting(meeting)) {
+    proposal = Message.invitation(meeting.place, meeting.hour)
+    (meeting.proposer == :stranger) == (old @latest_message() is :invitation(_, _))
+      and if message(old @poems, poem) is :invitation(_, _) {
+        message(old @poems, poem) == proposal
+      } else {
+        old @latest_message() == proposal
+      }
+  }
+
+  // Each farewell comes exactly when it is due. If several are, the first of these is the one told.
+  claim if succeeds { (@ending == Ending.farewell(:chosen)) == is_goodbye }
+  claim if succeeds {
+    (@ending == Ending.farewell(:estranged)) == (@closeness == 0 and not is_goodbye)
+  }
+
+  claim if succeeds {
+    (@ending == Ending.farewell(:moonset))
+      == (@poems.size / 2 == 9
+        and @ending is not some(:meeting(_))
+        and @closeness > 0
+        and not is_goodbye)
+  }
+
   // The stranger never leaves without saying so.
   claim if succeeds and @ending is some(:farewell(_)) {
     says(@poems[..@poems.size - 1], @latest(), :parting)
@@ -167,6 +205,7 @@ fn Exchange.write_back(
   claim result.keeps(@pattern)
   claim says(poems, result, answer(heard, mood(@closeness)))
   claim if ending is some(:farewell(_)) { says(poems, result, :parting) }
+  claim if ending is none and message(poems, result) is :invitation(_, _) { closeness == whole_bow }
 
   var rng = random.stream(@seed, @night())
   reply = answer(heard, mood(@closeness))
@@ -199,6 +238,11 @@ fn invite(poems: [Poem], pattern: Pattern, reply: Feeling, edit rng: Rng) -> Poe
 
 // Returns what the stranger would like to add to their answer.
 fn Exchange.confidence(self, poems: [Poem], reply: Feeling, closeness: Closeness) -> Feeling? {
+  claim result != Feeling.parting
+  claim if closeness < whole_bow {
+    result != Feeling.promise and (reply != :promise or result != Feeling.longing)
+  }
+
   if closeness == whole_bow {
     needed = [Feeling.longing, Feeling.promise].first_where(it => images_for(poems, it).is_empty())
     if needed is not none { return needed }

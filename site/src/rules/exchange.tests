@@ -72,6 +72,37 @@ test "the stranger asks if you don't, and a promise says yes" {
     == Ending.meeting(Meeting { place: :pine, hour: :bell, proposer: :stranger })
 }
 
+fn ending_when_asked(reply: Str) -> Ending? {
+  history = ["bell - longing", "pine - promise", "boat - parting", "fox - wonder", "- bell pine"]
+  var exchange = midway(history, closeness: whole_bow)
+  exchange.reply(haiku(reply))
+  exchange.ending
+}
+
+test "a yes has to end on promise or ask them back, and must not be a goodbye" {
+  agreed = Ending.meeting(Meeting { place: :pine, hour: :bell, proposer: :stranger })
+  for yes in [
+    "- - promise",
+    "- - fox+pine",
+    "moth+doubt - pine+-",
+    "bell+promise - -",
+    "pine - bell",
+  ] {
+    expect ending_when_asked(yes) == agreed
+  }
+
+  expect ending_when_asked("- - pine+fox") is none
+  expect ending_when_asked("- - pine+doubt") is none
+  expect ending_when_asked("boat - pine") == Ending.farewell(:chosen)
+}
+
+test "a saved invitation of the stranger's can be read only if the bow is whole" {
+  asked = midway(["bell - longing", "pine - promise", "- bell pine"], closeness: whole_bow)
+  saved = json.encode(asked)
+  expect json.try_decode<Exchange>(saved) == asked
+  expect json.try_decode<Exchange>(saved.replace(`"closeness":15`, `"closeness":14`)) is none
+}
+
 test "the stranger leaves the first chance of asking to you" {
   var exchange = with_both_words(whole_bow - 1)
   exchange.reply(haiku("- fox -"))
@@ -112,6 +143,22 @@ test "echoes alone last until the ninth night" {
   var exchange = midway(["heron - sorrow"])
   while exchange.ending is none { exchange.reply(haiku("heron - sorrow")) }
   expect exchange.ending == Ending.farewell(:moonset) and exchange.poems.size == 19
+}
+
+fn ending_on_last_night(reply: Str, closeness: Closeness) -> Ending? {
+  var history: List<Str> = ["bell - longing", "pine - promise", "boat - parting"]
+  while history.size < 17 { history.push("fox - sorrow") }
+  var exchange = midway(history, closeness: closeness)
+  exchange.reply(haiku(reply))
+  exchange.ending
+}
+
+test "on the last night, a meeting, a goodbye and a dark bow each come before the moonset" {
+  expect ending_on_last_night("bell - pine", whole_bow) is some(:meeting(_))
+  expect ending_on_last_night("bell - pine", whole_bow - 1) == Ending.farewell(:moonset)
+  expect ending_on_last_night("- boat -", 1) == Ending.farewell(:chosen)
+  expect ending_on_last_night("- - -", 1) == Ending.farewell(:estranged)
+  expect ending_on_last_night("- - -", 2) == Ending.farewell(:moonset)
 }
 
 // Writes as a thoughtful player would: echo them, give what they hope for, and ask when it's time.
