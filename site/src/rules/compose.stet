@@ -18,6 +18,11 @@ pub fn compose(
   claim says(poems, result, answer)
   claim if own == Feeling.parting { says(poems, result, :parting) }
 
+  // An answer that already has an image is said by an image alone.
+  claim if (any image: Image { meaning(poems, image) == answer }) {
+    not result.subjects().has(:feeling(answer))
+  }
+
   // The feelings that can end an exchange are never said by accident.
   claim every feeling: Feeling {
     if feeling is :longing | :promise | :parting and says(poems, result, feeling) {
@@ -77,6 +82,12 @@ pub fn compose_invitation(
   claim result.keeps(pattern) and is_wordless(result)
   claim every image in [answer_word, place, hour] {
     if meaning(poems, image) is some(feeling) { says(poems, result, feeling) }
+  }
+
+  claim every feeling: Feeling {
+    if says(poems, result, feeling) {
+      any image in [answer_word, place, hour] { meaning(poems, image) == feeling }
+    }
   }
 
   is_said = answer_word == place or answer_word == hour

@@ -53,6 +53,7 @@ pub Exchange is Json
 pub fn Exchange.new(stranger: Stranger, pattern: Pattern, seed: u32) -> Exchange {
   claim result.pattern == pattern and result.poems.size == 1 and result.ending is none
   claim result.closeness == 4 and result.stranger == stranger and result.seed == seed
+  claim not says([], result.poems[0], :parting)
 
   var rng = random.stream(seed, 0)
   first = compose([], pattern, confidences(stranger)[0], none, edit rng)
@@ -156,9 +157,9 @@ pub fn Exchange.reply(edit self, poem: Poem) {
         and not is_goodbye)
   }
 
-  // The stranger never leaves without saying so.
-  claim if succeeds and @ending is some(:farewell(_)) {
-    says(@poems[..@poems.size - 1], @latest(), :parting)
+  // The stranger never leaves without saying so, and never says so and stays.
+  claim if succeeds {
+    says(@poems[..@poems.size - 1], @latest(), :parting) == (@ending is some(:farewell(_)))
   }
 
   if @ending is not none { fail Refusal.has_ended }
@@ -204,7 +205,7 @@ fn Exchange.write_back(
 ) -> Poem {
   claim result.keeps(@pattern)
   claim says(poems, result, answer(heard, mood(@closeness)))
-  claim if ending is some(:farewell(_)) { says(poems, result, :parting) }
+  claim says(poems, result, :parting) == (ending is some(:farewell(_)))
   claim if ending is none and message(poems, result) is :invitation(_, _) { closeness == whole_bow }
 
   var rng = random.stream(@seed, @night())
@@ -229,6 +230,7 @@ fn Exchange.write_back(
 // Returns none while the glossary lacks an image for the answer, for promise or for longing.
 fn invite(poems: [Poem], pattern: Pattern, reply: Feeling, edit rng: Rng) -> Poem? {
   claim if result is some(poem) { poem.keeps(pattern) and says(poems, poem, reply) }
+  claim if result is some(poem) and says(poems, poem, :parting) { reply == :parting }
 
   word = try word_for(poems, reply, edit rng)
   place = try word_for(poems, :promise, edit rng)

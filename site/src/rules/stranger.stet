@@ -23,6 +23,11 @@ pub fn answer(heard: Message, mood: Mood) -> Feeling {
   claim result != :parting
   claim if heard is :feeling(:sorrow | :apology) { result == :comfort }
 
+  // A wary stranger never leads you on, and an invitation gets a promise only from one who is
+  // close.
+  claim if mood == :wary { result is not :longing | :promise }
+  claim if heard is :invitation(_, _) { (result == :promise) == (mood == :close) }
+
   match heard {
     :nothing => :wonder
     :feeling(feeling) => answer_to_feeling(feeling, mood)

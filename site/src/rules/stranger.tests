@@ -15,3 +15,10 @@ test "some feelings are answered alike in any mood" {
   expect answers(:comfort) == "gladness gladness gladness"
   expect answers(:parting) == "sorrow sorrow sorrow"
 }
+
+test "silence, a goodbye and an early invitation each have their answer" {
+  for mood in Mood.all {
+    expect answer(:nothing, mood) == :wonder and answer(:goodbye, mood) == :sorrow
+    expect mood == :close or answer(:invitation(:pine, :bell), mood) == :doubt
+  }
+}
