@@ -1,0 +1,67 @@
+// Whole games, put together phrase by phrase at the desk, as a player does.
+import random { Rng }
+import ./closeness { hopes, whole_bow }
+import ./desk { Desk }
+import ./exchange { Exchange }
+import ./glossary { images_for }
+import ./phrase { Feeling, Image, Subject }
+import ./phrasebook { all_subjects, phrases_about }
+import ./poem { Pattern }
+import ./reading { images_in }
+import ./stranger { Stranger }
+
+// How many replies in four are meant to please. Without those, a game seldom gets far.
+pub type Care = Int where 0 <= it <= 4
+
+fn pick<T: Copy>(choices: [T], edit rng: Rng) -> T { choices[rng.below(choices.size)] }
+
+// Says a feeling by one of its images, or else plainly.
+fn word(exchange: Exchange, feeling: Feeling, edit rng: Rng) -> Subject {
+  :image(rng.choice(images_for(exchange.poems, feeling)) else return :feeling(feeling))
+}
+
+fn ideas(exchange: Exchange, care: Care, edit rng: Rng) -> List<Subject> {
+  stray = Subject.image(pick(Image.all, edit rng))
+  if rng.below(4) >= care {
+    var jumble: List<Subject> = [stray]
+    for _ in 0..rng.below(7) { jumble.push(pick(all_subjects(), edit rng)) }
+    return jumble
+  }
+
+  if exchange.closeness >= whole_bow - 1 and rng.below(2) == 0 {
+    first = pick([Feeling.longing, :longing, :gladness, :parting], edit rng)
+    return [word(exchange, first, edit rng), word(exchange, :promise, edit rng)]
+  }
+
+  asked = if exchange.latest_message() is :feeling(feeling) { feeling } else { Feeling.promise }
+  echo = Subject.image(pick(images_in(exchange.latest()), edit rng))
+  [echo, stray, word(exchange, pick(hopes(asked), edit rng), edit rng)]
+}
+
+fn add_short_phrase(edit desk: Desk, subject: Subject, edit rng: Rng) {
+  desk.choose_line(rng.below(3))
+  desk.add(pick(phrases_about(subject).filter(it => it.syllables <= 3), edit rng))
+}
+
+// Returns the desk as it was just before each reply was sent, and then as the game left it.
+pub fn play(stranger: Stranger, pattern: Pattern, care: Care, seed: u32) -> List<Desk> {
+  var rng = random.new(seed), desk = Desk(Exchange(stranger, pattern, seed)), desks = List<Desk>()
+  while desk.exchange.ending is none {
+    for subject in ideas(desk.exchange, care, edit rng) {
+      add_short_phrase(edit desk, subject, edit rng)
+    }
+
+    while not desk.is_finished() { add_short_phrase(edit desk, :scenery, edit rng) }
+    desks.push(desk)
+    desk.send()
+    if desk.exchange.poems.size != 2 * desks.size + 1 { panic("a finished draft wasn't sent") }
+  }
+
+  desks.push(desk)
+  desks
+}
+
+// These are the same on every run, so a test can expect what they cover.
+pub fn sample_games() -> List<List<Desk>> {
+  List.filled_by(180, n => play(Stranger.all[n % 3], Pattern.all[n / 3 % 3], n % 5, u32(n)))
+}
