@@ -1,5 +1,5 @@
 import test_tabs { BrowserTab, css, open_tab }
-import ./playing { open_midway, write }
+import ./playing { load, open_midway, write }
 import ./rules/phrase { Feeling, Image }
 import ./rules/phrasebook { all_subjects, phrases_about }
 
@@ -95,6 +95,35 @@ test "an exchange that was saved before answers were kept is still loaded" {
   tab = open_midway(["fox - doubt", "fox - wonder", "moth heron sorrow"])
   expect tab.stored(:local, "waterfall") is some(saved) and not saved.contains("answered")
   expect tab.texts(css(".letter .margin p")) == ["Their poem ends on sorrow. Hint"]
+}
+
+// The page may not have written what it finds saved, so the fields needn't agree with each other.
+test "a saved exchange is either set aside, or shown and bound without a panic" {
+  set_time_limit(120s)
+  tab = open_tab("/")
+  meeting = `{"meeting":{"place":"fox","hour":"fox","proposer":"you"}}`
+  for size in [0, 1, 2, 3, 17, 19, 21] {
+    for ending in ["null", `{"farewell":"moonset"}`, meeting] {
+      for answered in ["null", `"comfort"`] {
+        rest = `"closeness":0,"ending":` + ending + `,"answered":` + answered
+        load(tab, List.filled(size, "- - -"), rest)
+        is_possible = match size {
+          1 => answered == "null"
+          3 | 17 => true
+          19 => ending != "null"
+          else => false
+        }
+
+        expect tab.is_visible("Lift the stone") == not is_possible
+        if not is_possible { continue }
+        tab.click(if ending == "null" { "The book so far" } else { "Open the book" })
+        tab.click("Glossary")
+        tab.click("Previous page")
+        tab.click("Download")
+        expect tab.texts(css(".folio")) == ["Poem {size} · Theirs"]
+      }
+    }
+  }
 }
 
 test "pressing things at random breaks nothing" {

@@ -7,6 +7,8 @@ import ./rules/poem { Poem }
 import ./rules/reading { Stance, image_saying, images_in, message }
 import ./rules/stranger { nights }
 
+must only panic explicitly
+
 // Joins words as in "this, that or the other".
 fn listed(words: [Text], conjunction: Str) -> Text {
   last = words.last() else return ""

@@ -4,17 +4,18 @@ import test_tabs { BrowserTab, css, open_tab }
 import ./rules/phrasebook { all_subjects, phrases_about }
 import ./rules/samples { haiku }
 
-// Opens the page in the middle of an exchange of haiku, which ends with the stranger's poem.
-pub fn open_midway(history: [Str], closeness: Int = 5) -> BrowserTab {
+// Saves an exchange of haiku, whose other fields are in `rest` as JSON, and reloads the page.
+pub fn load(tab: BrowserTab, history: [Str], rest: Str) {
   poems = json.encode(history.map(names => haiku(names)))
-  exchange = `{"stranger":"baker","pattern":"haiku","seed":7,"poems":`
-    + poems
-    + `,"closeness":`
-    + "{closeness}\}"
-
-  tab = open_tab("/")
+  exchange = `{"stranger":"baker","pattern":"haiku","seed":7,"poems":` + "{poems},{rest}\}"
   tab.store(:local, "waterfall", `{"desk":{"exchange":` + exchange + "\}\}")
   tab.reload()
+}
+
+// Opens the page in the middle of an exchange of haiku, which ends with the stranger's poem.
+pub fn open_midway(history: [Str], closeness: Int = 5) -> BrowserTab {
+  tab = open_tab("/")
+  load(tab, history, `"closeness":` + "{closeness}")
   tab
 }
 

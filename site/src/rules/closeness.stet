@@ -3,6 +3,8 @@ import ./phrase { Feeling, Image }
 import ./poem { Poem }
 import ./reading { ends_on, images_in, is_wordless, last_feeling, says, stance }
 
+must only panic explicitly
+
 pub const whole_bow = 15
 pub const first_closeness = 4
 

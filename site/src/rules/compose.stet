@@ -6,6 +6,8 @@ import ./phrasebook { phrases_about }
 import ./poem { Pattern, Poem }
 import ./reading { images_in, is_wordless, says, sense_of }
 
+must only panic explicitly
+
 // Writes a poem that says `answer`. If there is room, it goes on to say `own`.
 pub fn compose(
   poems: [Poem],

@@ -5,6 +5,8 @@ import ./phrase { Phrase }
 import ./poem { LineNumber, Poem, syllables }
 import ./reading { is_wordless }
 
+must only panic explicitly
+
 // `line` is the line that you are working on.
 pub type Desk {
   pub readonly exchange: Exchange,

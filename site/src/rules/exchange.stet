@@ -9,6 +9,8 @@ import ./poem { Pattern, Poem }
 import ./reading { Message, ends_on, is_wordless, message, says }
 import ./stranger { Stranger, answer, confidences, nights }
 
+must only panic explicitly
+
 pub type Walker = you | stranger
 pub Walker is Json
 
@@ -203,6 +205,7 @@ fn Exchange.write_back(
   closeness: Closeness,
   ending: Ending?,
 ) -> Poem {
+  proved require ending is not none or @night() < nights
   claim result.keeps(@pattern)
   claim says(poems, result, answer(heard, mood(@closeness)))
   claim says(poems, result, :parting) == (ending is some(:farewell(_)))
@@ -240,6 +243,7 @@ fn invite(poems: [Poem], pattern: Pattern, reply: Feeling, edit rng: Rng) -> Poe
 
 // Returns what the stranger would like to add to their answer.
 fn Exchange.confidence(self, poems: [Poem], reply: Feeling, closeness: Closeness) -> Feeling? {
+  proved require @night() < nights
   claim result != Feeling.parting
   claim if closeness < whole_bow {
     result != Feeling.promise and (reply != :promise or result != Feeling.longing)

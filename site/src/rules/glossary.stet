@@ -2,6 +2,8 @@
 import ./phrase { Feeling, Image, Subject }
 import ./poem { Poem }
 
+must only panic explicitly
+
 pub data Pairing { image: Image, feeling: Feeling }
 
 spec fn has_image(subjects: [Subject]) -> Bool { subjects.any(it => it is :image(_)) }

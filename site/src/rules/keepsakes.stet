@@ -5,6 +5,8 @@ import ./exchange { Exchange }
 import ./poem { Pattern }
 import ./stranger { Stranger }
 
+must only panic explicitly
+
 // The shelf has the finished books, the oldest first.
 pub data Keepsakes { desk: Desk? = none, shelf: List<Exchange> = [] }
 pub Keepsakes is Json

@@ -2,6 +2,8 @@
 import json { Json }
 import ./phrase { Phrase, Subject, Syllables }
 
+must only panic explicitly
+
 pub table Pattern | title: Str | beats: [Syllables; 3] {
   haiku           | "Haiku"    | [5, 7, 5]
   katauta         | "Katauta"  | [5, 7, 7]

@@ -3,6 +3,8 @@ import ./glossary { gives, meaning }
 import ./phrase { Feeling, Image, Subject }
 import ./poem { Poem }
 
+must only panic explicitly
+
 // An image is read by its history, unless this very poem sets a feeling beside it.
 pub fn sense_of(earlier: [Poem], poem: Poem, subject: Subject) -> Feeling? {
   // Plain words say what they say, and scenery says nothing. reads_as_glossed covers images.
