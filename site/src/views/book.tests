@@ -47,6 +47,27 @@ test "each glossary entry opens the book at its poem" {
   }
 }
 
+test "a reply of short phrases is glossed, quoted and linked as it was written" {
+  tab = open_midway(["moth heron sorrow"])
+  send(tab, [
+    "a fox",
+    "gray heron",
+    "and",
+    "rest now",
+    "the bell rings twice",
+    "a pine",
+    "moth wing dust",
+  ])
+  expect tab.has_text(css(".letter .margin p"), "They read your heron as comfort")
+  tab.click("The book so far")
+  expect tab.texts(css(".definition p")).has("comfort, from poem 2")
+  expect tab.texts(css(".definition q")).has("rest now")
+  tab.click("poem 2")
+  expect tab.texts(css(".marked .verse p"))
+    == ["a fox gray heron", "and rest now the bell rings twice", "a pine moth wing dust"]
+  expect tab.texts(css(".marked .footnote")) == ["heron: comfort"]
+}
+
 test "a footnote gives what the images meant at the time" {
   tab = open_glossary()
   tab.click("poem 3")

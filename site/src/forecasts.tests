@@ -1,0 +1,55 @@
+// What the notes say of a draft is compared with what happens once it is sent.
+import ./notes { how_they_read, next_step, preview }
+import ./rules/closeness { mood }
+import ./rules/exchange { Ending }
+import ./rules/games { sample_games }
+import ./rules/glossary { meaning }
+import ./rules/phrase { Feeling, Image }
+import ./rules/stranger { answer }
+
+test "a reply brings a meeting or a goodbye exactly when its last note said that it would" {
+  for desks in sample_games() {
+    for night in 1..desks.size {
+      (desk, ending) = (desks[night - 1], desks[night].exchange.ending)
+      notes = preview(desk.exchange, desk.draft)
+      proposer = if ending is some(:meeting(meeting)) { meeting.proposer.name } else { "nobody" }
+      expect notes.has("This says yes.") == (proposer == "stranger")
+      expect notes.has("This asks them to meet you.") == (proposer == "you")
+      expect notes.has("This is a farewell. It will end the exchange.")
+        == (ending == Ending.farewell(:chosen))
+      expect proposer == "nobody" or next_step(desk.exchange).starts_with("To ask")
+    }
+  }
+}
+
+test "the feeling that a note names is the one that they answer, and say that they heard" {
+  for desks in sample_games() {
+    for night in 1..desks.size {
+      (desk, after) = (desks[night - 1], desks[night].exchange)
+      notes = preview(desk.exchange, desk.draft)
+      named = Feeling.all.first_where(it => {
+        notes.has("It ends on {it.name}, so that is what they will answer.")
+      })
+
+      feeling = named else continue
+      due = answer(:feeling(feeling), mood(desk.exchange.closeness))
+      expect after.answered == due
+      expect how_they_read(after).ends_with(" {feeling.name}, and answered with {due.name}.")
+    }
+  }
+}
+
+test "a reply changes what an image means exactly when a note said that it would" {
+  for desks in sample_games() {
+    for desk in desks[..desks.size - 1] {
+      notes = preview(desk.exchange, desk.draft)
+      sent = desk.exchange.poems + [desk.draft]
+      for image in Image.all {
+        (before, after) = (meaning(desk.exchange.poems, image), meaning(sent, image))
+        warning = notes.first_where(note => note.starts_with("The {image.name} will "))
+        expect (warning is none) == (before == after)
+        if warning is some(note) { expect after is some(new) and note.ends_with(" {new.name}.") }
+      }
+    }
+  }
+}
