@@ -158,6 +158,7 @@ fn set_down(poems: [Poem], pattern: Pattern, subjects: [Subject; 3], edit rng: R
 // Returns the phrase of this size that has gone unused for longest.
 fn freshest_phrase(poems: [Poem], subject: Subject, size: Syllables, edit rng: Rng) -> Phrase {
   claim result.subject == subject and result.syllables == size
+  claim phrases_about(subject).has(result)
 
   choices = shuffled(phrases_about(subject).filter(phrase => phrase.syllables == size), edit rng)
   choices.min_by(phrase => last_use(poems, phrase)) else panic("a subject has every size of line")

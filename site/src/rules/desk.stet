@@ -19,6 +19,8 @@ pub type Desk {
   }
   // A draft says at most one feeling plainly, so a finished one is never refused for that.
   claim @draft.plain_feelings() <= 1
+  // Working on a draft never touches what has been sent.
+  claim every method except [send] { @exchange == old @exchange }
 
 pub Desk is Json
 
@@ -29,7 +31,11 @@ pub fn Desk.room(self, line: LineNumber) -> Int {
   @exchange.pattern.beats[line] - syllables(@draft.lines[line])
 }
 
-pub fn Desk.is_finished(self) -> Bool { @draft.keeps(@exchange.pattern) }
+pub fn Desk.is_finished(self) -> Bool {
+  claim result == every line in 0..3 { @room(line) == 0 }
+
+  @draft.keeps(@exchange.pattern)
+}
 
 // Finds a line with this much room. It tries the current line first, and then goes on round.
 fn Desk.line_with_room(self, size: Int) -> LineNumber? {
@@ -57,7 +63,6 @@ pub fn Desk.can_add(self, phrase: Phrase) -> Bool {
 
 pub fn Desk.add(edit self, phrase: Phrase) {
   // A phrase that fits goes on the end of one line, and nothing else is written.
-  claim @exchange == old @exchange
   claim if old @can_add(phrase) {
     any line in 0..3 {
       @draft.lines[line] == old @draft.lines[line] + [phrase] and every other in 0..3 {
@@ -93,9 +98,10 @@ pub fn Desk.clear(edit self) {
 pub fn Desk.send(edit self) {
   spec is_ready = old @is_finished() and old @exchange.ending is none
   claim if is_ready {
-    @exchange.poems == old @exchange.poems + [old @draft, @exchange.latest()]
+    @exchange.poems == old @exchange.poems + [old @draft, @exchange.latest()] and @draft == Poem {}
   }
 
+  claim @exchange.pattern == old @exchange.pattern
   claim if not is_ready { identical(self, old self) }
 
   @exchange.reply(@draft) catch _ { return }
