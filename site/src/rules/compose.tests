@@ -31,6 +31,16 @@ test "with every image taken, the stranger turns one whose meaning has another i
   expect written(history, :comfort, none)[1] is :image(:frost | :boat | :fox)
 }
 
+test "the stranger never takes a feeling's only image while another has two" (seed: u8) {
+  history = [
+    "heron - wonder", "lantern - sorrow", "moth - doubt", "bridge - apology", "pine - longing",
+    "bell - promise", "plum - parting", "frost - gladness", "boat - gladness", "fox - wonder",
+  ]
+  var rng = random.new(seed)
+  poem = compose(history.map(it => haiku(it)), :haiku, :comfort, none, edit rng)
+  expect poem.subjects()[1] is :image(:heron | :frost | :boat | :fox)
+}
+
 test "the stranger doesn't repeat a phrase while there is a fresh one" {
   var rng = random.new(1), poems = List<Poem>()
   for _ in 0..3 {

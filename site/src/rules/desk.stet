@@ -82,6 +82,15 @@ pub fn Desk.add(edit self, phrase: Phrase) {
 
 // Does nothing if the phrase has gone already, as it may have in another tab.
 pub fn Desk.take_back(edit self, line: LineNumber, at: Int) {
+  spec written = old @draft.lines[line]
+  claim if 0 <= at < written.size {
+    @draft.lines[line] == written[..at] + written[at + 1..] and every other in 0..3 {
+      other == line or @draft.lines[other] == old @draft.lines[other]
+    }
+  } else {
+    identical(self, old self)
+  }
+
   if not (0 <= at < @draft.lines[line].size) { return }
   @draft.lines[line].remove(at)
   @line = line

@@ -30,6 +30,13 @@ test "a phrase that is too long for its line goes to the next one with room, or 
   expect desk.text() == " / a heron in the shallows / a fox"
 }
 
+test "the phrase that is taken back is the one that was pressed" {
+  var desk = fresh_desk()
+  desk.add_all(["a fox", "and", "a bell"])
+  desk.take_back(0, 1)
+  expect desk.text() == "a fox a bell /  / "
+}
+
 test "a second plain feeling waits until the first is taken back" {
   var desk = fresh_desk()
   desk.add_all(["forgive me", "I miss you"])

@@ -70,6 +70,7 @@ test "the stranger asks if you don't, and a promise says yes" {
   exchange.reply(haiku("- pine -"))
   expect exchange.ending
     == Ending.meeting(Meeting { place: :pine, hour: :bell, proposer: :stranger })
+  expect exchange.latest_says() == [Feeling.gladness, Feeling.longing]
 }
 
 fn ending_when_asked(reply: Str) -> Ending? {
@@ -116,6 +117,27 @@ test "the stranger goes on to confide in you, or to doubt you if you drew away" 
   careless.reply(haiku("moth - sorrow"))
   expect kind.latest_says() == [Feeling.gladness, Feeling.comfort]
   expect careless.latest_says() == [Feeling.comfort, Feeling.doubt]
+}
+
+test "once the bow is whole, the stranger supplies an image that an invitation lacks" {
+  for (known, lacking) in [
+    ("bell - longing", Feeling.promise),
+    ("pine - promise", Feeling.longing),
+  ] {
+    var exchange = midway([known, "moth - comfort", "fox - sorrow"], closeness: whole_bow)
+    exchange.reply(haiku("- fox -"))
+    expect images_for(exchange.poems, lacking).size == 1
+  }
+}
+
+// Longing is on the baker's mind on the sixth night.
+test "a wary stranger confides doubt in place of longing" {
+  history = List.filled(8, "pine - comfort") + ["fox - sorrow"]
+  for (closeness, confided) in [(6, Feeling.doubt), (7, Feeling.longing)] {
+    var exchange = midway(history, closeness: closeness)
+    exchange.reply(haiku("- fox -"))
+    expect exchange.latest_says() == [Feeling.comfort, confided]
+  }
 }
 
 test "parting is a warning in plain words, and a farewell as an image alone" {
