@@ -73,7 +73,11 @@ pub fn Exchange.night(self) -> Int { night_of(@poems.size - 1) }
 
 pub fn Exchange.latest(self) -> Poem { @poems[@poems.size - 1] }
 
-pub fn Exchange.latest_message(self) -> Message { message(@poems[..@poems.size - 1], @latest()) }
+pub fn Exchange.latest_message(self) -> Message {
+  claim result == message(@poems[..@poems.size - 1], @poems[@poems.size - 1])
+
+  message(@poems[..@poems.size - 1], @latest())
+}
 
 // Returns your latest poem, and those that came before it.
 pub fn Exchange.your_latest(self) -> ([Poem], Poem) {
@@ -98,6 +102,12 @@ pub fn Exchange.reply(edit self, poem: Poem) {
       @latest(),
       answer(message(old @poems, poem), mood(old @closeness)),
     )
+  }
+
+  // An answer that already has an image is never said plainly.
+  claim if succeeds and @answered is some(feeling) {
+    images_for(@poems[..@poems.size - 1], feeling).is_empty()
+      or not @latest().subjects().has(:feeling(feeling))
   }
 
   claim if succeeds {
@@ -208,6 +218,8 @@ fn Exchange.write_back(
   proved require ending is not none or @night() < nights
   claim result.keeps(@pattern)
   claim says(poems, result, answer(heard, mood(@closeness)))
+  claim images_for(poems, answer(heard, mood(@closeness))).is_empty()
+    or not result.subjects().has(:feeling(answer(heard, mood(@closeness))))
   claim says(poems, result, :parting) == (ending is some(:farewell(_)))
   claim if ending is none and message(poems, result) is :invitation(_, _) { closeness == whole_bow }
 
@@ -232,7 +244,10 @@ fn Exchange.write_back(
 
 // Returns none while the glossary lacks an image for the answer, for promise or for longing.
 fn invite(poems: [Poem], pattern: Pattern, reply: Feeling, edit rng: Rng) -> Poem? {
-  claim if result is some(poem) { poem.keeps(pattern) and says(poems, poem, reply) }
+  claim if result is some(poem) {
+    poem.keeps(pattern) and is_wordless(poem) and says(poems, poem, reply)
+  }
+
   claim if result is some(poem) and says(poems, poem, :parting) { reply == :parting }
 
   word = try word_for(poems, reply, edit rng)

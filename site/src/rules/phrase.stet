@@ -1,6 +1,8 @@
 // Phrases are the pieces that every poem is made from.
 import json { Json }
 
+must only panic explicitly
+
 // An image means nothing until a correspondence gives it a meaning.
 pub type Image = heron | lantern | moth | bridge | pine | bell | plum | frost | boat | fox
 pub Image is Json

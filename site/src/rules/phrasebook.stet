@@ -1,6 +1,8 @@
 // Every phrase that either walker can use, each with its count of syllables.
 import ./phrase { Feeling, Image, Phrase, Subject, Syllables }
 
+must only panic explicitly
+
 type Counted = List<(Syllables, Text)>
 
 // Every subject has phrases of three, five and seven syllables, which can fill any line alone.

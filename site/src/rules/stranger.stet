@@ -4,6 +4,8 @@ import ./closeness { Mood }
 import ./phrase { Feeling }
 import ./reading { Message }
 
+must only panic explicitly
+
 pub const nights = 9
 
 pub type Stranger = baker | nurse | clockmaker
