@@ -16,29 +16,48 @@ Choose a pattern and lift the stone. Pick phrases from the tray until each line 
 - **Meanings.** A plain feeling settles on the nearest image before it, or else on the first one after it. The image keeps that meaning until either of you sets another feeling beside it. A reply may say only one feeling plainly.
 - **Their images.** Echo one by using it, turn it by giving it a new feeling, or ignore it.
 - **Their answer.** The stranger answers the feeling that your poem ends on, more warmly as the moonbow grows. If that answer already has an image, they use the image alone, and may add something of their own.
-- **The moonbow** starts at 4 of 15. Echoing or turning an image adds 1, and ignoring them all costs 1. Giving what they hope for (see Hint) adds 2, or 3 with no plain feeling. A feeling that stings, such as gladness at their sorrow, costs 2.
-- **A meeting.** A poem with no plain feeling, whose images mean longing and promise, is an invitation. It is accepted if the moonbow is whole. If you hold back, the stranger may ask, and a reply that ends on promise says yes.
-- **A farewell** comes if a poem with no plain feeling has an image that means parting, if the moonbow goes out, or if your ninth reply brings no meeting.
+- **The moonbow** starts at 4 of 15. Echoing or turning an image adds 1, and ignoring them all costs 1. Giving what they hope for (see Hint) adds 2, or 3 with no plain feeling. A feeling that stings, such as gladness at their sorrow, costs 2, unless the poem also gives what they hope for. Parting always stings, and nothing makes up for it.
+- **A meeting.** A poem with no plain feeling, whose images mean longing and promise, is an invitation. It is accepted if the moonbow is whole. If you hold back, the stranger may ask, and a reply that ends on promise says yes, as does an invitation of your own.
+- **A farewell** comes if a poem with no plain feeling has an image that means parting, if the moonbow goes out, or if your ninth reply brings no meeting. If several apply, the first of those is the one told. Such a goodbye is a farewell even if it also ends on promise.
 
 The exchange, your draft and your shelf of books are kept in this browser. Any book can be downloaded as one HTML file. There are three strangers, and each book that you shelve brings the next.
 
 ## The rules that it keeps
 
-These are proved, for every call that returns:
+### Proved
 
-- **Every poem keeps the chosen pattern,** by the counts stored with its phrases. That covers the stranger's poems too. A reply is refused only if it breaks the pattern or the exchange has ended, and no line of a draft runs over.
-- **The stranger reads images by their history, and answers that meaning.** An image means the feeling most lately set beside it in this exchange. The stranger never hears a feeling that your poem didn't say, never misses all that it did say, and writes back a poem that says the answer to what was heard. That they pick the last of several feelings, and most of which answer goes with which feeling, are only tested.
+These hold for every call that returns:
+
+- **Every poem keeps the chosen pattern,** by the counts stored with its phrases. That covers the stranger's poems too. No line of a draft runs over.
+- **A draft or a reply has at most one plain feeling.** A reply is refused only if it has more, if it breaks the pattern, or if the exchange has ended. Until then, any phrase that fits can be added, except a second plain feeling, and a finished draft can be sent.
+- **A plain feeling settles on the nearest image before it, or else on the first one after it,** however the phrases fall into lines. The stranger's goodbye may have two plain feelings, and then only the first settles.
+- **The stranger reads images by their history, and answers that meaning.** An image means the feeling most lately set beside it in this exchange. Unless your poem is an invitation or a goodbye, they hear the feeling that it ends on, and no other. Their poem says the answer to what was heard, and never in plain words if that answer already has an image.
 - **Each glossary entry points to the poem that established it.** That poem gave the image a meaning that it didn't have just before. No such poem is left out, and an image's latest entry is how it will be read.
-- Nobody meets unless one of the last two poems before the stranger's answer was an invitation, with no plain feeling in it. Your invitation is accepted exactly when the moonbow is whole.
-- An exchange ends by your ninth reply, and if it ends in a farewell, the stranger's last poem says parting. A reply never changes an earlier poem.
+- **The moonbow** starts at 4, and moves by the sums above. A meeting makes it whole.
+- **A meeting** comes in just two ways. Your invitation is accepted exactly when the moonbow is whole. The stranger's is accepted exactly when your reply is an invitation too, or ends on promise and isn't a goodbye. They never ask before the moonbow is whole. The place and the hour are those of the latest invitation before their answer.
+- **Each of the three farewells** comes exactly when "How to play" says, so an exchange ends by your ninth reply. The stranger's poem says parting if it is a farewell, and never otherwise.
+- Neither a reply nor work on a draft changes an earlier poem.
+- No index or sum goes out of range in rules/ or notes.stet, whatever exchange was loaded. Counters are left to a check at run time.
 
-The second and third rules both rest on which image a feeling settles on. It's proved to be one of the poem's own images, and the one just before the feeling if there is one there. The other cases are only tested.
+### Where the proofs stop
 
-These are only tested too:
+They take four tables as they are: where each mood begins, which answer goes with which feeling and mood, what the stranger hopes for, and what stings. Tests cover those. Of the answers, it's proved only that none is parting, that sorrow and apology are comforted, that a wary stranger never answers with longing or promise, and that an invitation gets a promise only from one who is close.
 
-- The stored counts match the words, by a separate count of their spelling, and there is always a phrase for the stranger to use.
-- The moonbow's sums, that the stranger never invites or says goodbye by accident, and that a thoughtful player reaches a meeting.
-- All that the page shows, including the notes, the book, its links and the download. The page tests play a whole game, share a draft between two tabs, and check that a saved poem that breaks its pattern isn't loaded.
+Outside rules/, the only claims are about the book's list of glossary entries. No claim says which rule a button calls, or what a view draws.
+
+### Checked at run time
+
+Saved data is checked as it is loaded. It is refused if a poem breaks its pattern, a draft runs over, a draft or reply has two plain feelings, the number of poems is impossible, there is an answer but no reply, or the stranger is asking before the moonbow is whole. The page then starts afresh with an empty shelf, and at its next save keeps the old text under `waterfall.unread`. Other edits by hand, such as to a phrase's words or the moonbow, aren't noticed.
+
+That check reads the stranger's last poem, so a change to how poems are read is a change to the saved types, and `stet check` will ask you to confirm it.
+
+### Only tested
+
+- The stored counts match the words, by a separate count of their spelling, and there is always a phrase and an image for the stranger to use.
+- Which images the stranger picks, what they add of their own, the night on which they ask, and that a thoughtful player reaches a meeting.
+- All that the page shows, including the notes, the book, its links and the download. The page tests play a whole game, share a draft between two tabs, and load damaged saves.
+
+The tests also play generated games, and 180 fixed ones that reach every ending, with several phrases to a line. They compare each night with a plain model of "How to play", in rules/model.tests. In the fixed games, they compare what the notes foretold with what happened, and follow each link in the downloaded glossary.
 
 ## The code
 
