@@ -45,6 +45,16 @@ pub fn compose(
     pairing_of(poem.subjects())?.image == spare
   }
 
+  // Line by line, a feeling that can end an exchange is one that was meant.
+  prove every line in 0..3 {
+    if sense_of(poems, poem, subjects[line]) is some(said)
+        and said is :longing | :promise | :parting {
+      said == answer or own == said
+    }
+  } by {
+    cases line
+  }
+
   prove any line in 0..3 { sense_of(poems, poem, poem.subjects()[line]) == answer }
   prove if own == Feeling.parting { sense_of(poems, poem, poem.subjects()[2]) == own }
   poem

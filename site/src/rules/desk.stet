@@ -28,6 +28,9 @@ pub fn Desk.new(take exchange: Exchange) -> Desk { Desk { exchange } }
 
 // Returns how many more syllables a line needs.
 pub fn Desk.room(self, line: LineNumber) -> Int {
+  claim result + @draft.lines[line].sum(phrase => Int(phrase.syllables))
+    == @exchange.pattern.beats[line]
+
   @exchange.pattern.beats[line] - syllables(@draft.lines[line])
 }
 
