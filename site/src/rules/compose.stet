@@ -45,9 +45,24 @@ pub fn compose(
     pairing_of(poem.subjects())?.image == spare
   }
 
-  // Line by line, a feeling that can end an exchange is one that was meant.
+  // Every plain feeling was meant, and so is any meaning that this poem gives to an image.
   prove every line in 0..3 {
-    if sense_of(poems, poem, subjects[line]) is some(said)
+    if subjects[line] is :feeling(said) { said == answer or own == said }
+  }
+
+  prove if pairing_of(poem.subjects()) is some(pairing) {
+    pairing.feeling == answer or own == pairing.feeling
+  }
+
+  // Any other image that can end an exchange was chosen for that meaning.
+  prove if subjects[1] is :feeling(_) and subjects[0] is :image(spare) {
+    pairing_of(poem.subjects())?.image == spare
+  }
+
+  prove every line in 0..3 {
+    if subjects[line] is :image(image)
+        and pairing_of(poem.subjects())?.image != image
+        and meaning(poems, image) is some(said)
         and said is :longing | :promise | :parting {
       said == answer or own == said
     }

@@ -78,6 +78,9 @@ pub fn Desk.add(edit self, phrase: Phrase) {
 
   if not @can_add(phrase) { return }
   line = @line_with_room(phrase.syllables) else return
+
+  // A wordless draft has no plain feeling yet, so it has room for one.
+  prove phrase.subject is not :feeling(_) or @draft.plain_feelings() == 0
   @draft.lines[line].push(phrase)
   @line = line
   @line = @line_with_room(1) else line
