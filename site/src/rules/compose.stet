@@ -66,8 +66,6 @@ pub fn compose(
         and said is :longing | :promise | :parting {
       said == answer or own == said
     }
-  } by {
-    cases line
   }
 
   prove any line in 0..3 { sense_of(poems, poem, poem.subjects()[line]) == answer }
