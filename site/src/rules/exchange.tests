@@ -52,6 +52,21 @@ test "an invitation is accepted in your own images, and then nothing more can be
   expect exchange.reply(haiku("- - -")) fails Refusal.has_ended
 }
 
+test "an invitation with two promises or two longings is accepted at its own place and hour" {
+  history = ["bell - longing", "pine - promise", "moth - longing", "boat - promise", "fox - wonder"]
+  for (invitation, place, hour) in [
+    ("pine bell boat", Image.boat, Image.bell),
+    ("boat bell pine", Image.pine, Image.bell),
+    ("bell pine moth", Image.pine, Image.moth),
+    ("moth pine bell", Image.pine, Image.bell),
+  ] {
+    var exchange = midway(history, closeness: whole_bow)
+    exchange.reply(haiku(invitation))
+    expect exchange.ending == Ending.meeting(Meeting { place, hour, proposer: :you })
+    expect exchange.latest_message() == :invitation(place, hour)
+  }
+}
+
 test "an invitation that comes too soon is met with doubt" {
   var exchange = with_both_words(whole_bow - 1)
   exchange.reply(haiku("fox pine bell"))
