@@ -155,6 +155,13 @@ pub fn Exchange.reply(edit self, poem: Poem) {
       }
   }
 
+  // They accept your invitation by saying it back, and never name another place or hour.
+  claim if succeeds and @ending is some(:meeting(meeting)) {
+    if message(old @poems, poem) is :invitation(_, _) or @latest_message() is :invitation(_, _) {
+      @latest_message() == :invitation(meeting.place, meeting.hour)
+    }
+  }
+
   // Each farewell comes exactly when it is due. If several are, the first of these is the one told.
   claim if succeeds { (@ending == Ending.farewell(:chosen)) == is_goodbye }
   claim if succeeds {
