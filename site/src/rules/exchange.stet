@@ -3,7 +3,7 @@ import json { Json }
 import random { Rng }
 import ./closeness { Closeness, first_closeness, mood, reception, whole_bow }
 import ./compose { compose, compose_invitation, word_for }
-import ./glossary { images_for }
+import ./glossary { images_for, meaning }
 import ./phrase { Feeling, Image }
 import ./poem { Pattern, Poem }
 import ./reading { Message, ends_on, is_wordless, message, says }
@@ -223,22 +223,34 @@ fn Exchange.write_back(
   ending: Ending?,
 ) -> Poem {
   proved require ending is not none or @night() < nights
+  proved require if heard is :invitation(place, hour) and ending is some(:meeting(_)) {
+    @closeness == whole_bow
+      and meaning(poems, place) == Feeling.promise
+      and meaning(poems, hour) == Feeling.longing
+  }
+
   claim result.keeps(@pattern)
   claim says(poems, result, answer(heard, mood(@closeness)))
   claim images_for(poems, answer(heard, mood(@closeness))).is_empty()
     or not result.subjects().has(:feeling(answer(heard, mood(@closeness))))
   claim says(poems, result, :parting) == (ending is some(:farewell(_)))
   claim if ending is none and message(poems, result) is :invitation(_, _) { closeness == whole_bow }
+  claim if ending is some(:meeting(_))
+      and (heard is :invitation(_, _) or message(poems, result) is :invitation(_, _)) {
+    message(poems, result) == heard
+  }
 
   var rng = random.stream(@seed, @night())
   reply = answer(heard, mood(@closeness))
 
+  // To accept, they say your own two images back, whatever others mean the same.
+  if heard is :invitation(place, hour) and ending is some(:meeting(_)) {
+    return compose_invitation(poems, @pattern, place, place, hour, edit rng)
+  }
+
   // The stranger waits a night after the bow is whole, so that you have the first chance to ask.
   is_ready = @closeness == whole_bow and closeness == whole_bow and ending is none
-  is_accepting = heard is :invitation(_, _) and ending is some(:meeting(_))
-  if (is_ready or is_accepting) and invite(poems, @pattern, reply, edit rng) is some(poem) {
-    return poem
-  }
+  if is_ready and invite(poems, @pattern, reply, edit rng) is some(poem) { return poem }
 
   own: Feeling? = match ending {
     some(:meeting(_)) => :gladness
