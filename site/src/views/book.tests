@@ -47,6 +47,28 @@ test "each glossary entry opens the book at its poem" {
   }
 }
 
+// Whether all of an element is in the book's window, and clear of the buttons at its foot.
+fn is_in_sight(tab: BrowserTab, selector: Str) -> Bool {
+  (box, book) = (tab.bounding_box(css(selector)), tab.bounding_box(css(".book")))
+  foot = min(book.y + book.height, tab.bounding_box(css(".book nav")).y)
+  box.y >= book.y and box.y + box.height <= foot
+}
+
+// Each poem gives an image its meaning, which makes a glossary that a small screen has to scroll.
+const long_history: [Str] = [
+  "bell - longing", "boat - doubt", "plum - sorrow", "pine - promise", "fox - wonder",
+  "moth - comfort", "heron - apology",
+]
+
+test "on a phone that is held sideways, a glossary entry shows its own poem" {
+  set_time_limit(120s)
+  tab = open_midway(long_history)
+  tab.resize(667, 330)
+  tab.click("The book so far")
+  tab.click("poem 3")
+  expect is_in_sight(tab, ".marked .verse")
+}
+
 test "a reply of short phrases is glossed, quoted and linked as it was written" {
   tab = open_midway(["moth heron sorrow"])
   send(tab, [
