@@ -69,6 +69,26 @@ test "on a phone that is held sideways, a glossary entry shows its own poem" {
   expect is_in_sight(tab, ".marked .verse")
 }
 
+test "on any screen, a page opens at its top, and a glossary entry at its poem" {
+  set_time_limit(120s)
+  (width, height) = each((320, 480), (667, 330), (844, 300), (1280, 800))
+  tab = open_midway(long_history)
+  tab.resize(width, height)
+  tab.click("The book so far")
+  for number in 1..=long_history.size {
+    expect is_in_sight(tab, ".pages h2")
+    tab.click("poem {number}")
+    expect is_in_sight(tab, ".marked .verse")
+    tab.click("Glossary")
+  }
+
+  while not tab.is_visible("left at the waterfall") {
+    tab.scroll_by(css(".book"), 0.0, 1000.0)
+    tab.click("Previous page")
+    expect is_in_sight(tab, ".pages h2")
+  }
+}
+
 test "a reply of short phrases is glossed, quoted and linked as it was written" {
   tab = open_midway(["moth heron sorrow"])
   send(tab, [
