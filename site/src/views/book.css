@@ -87,11 +87,16 @@ nav button { font-weight: 400 }
 
 @keyframes appear { from { opacity: 0 } }
 
+/* Where the book has to scroll, its buttons stay in sight, and what is scrolled to clears them. */
+@media (max-width: 720px), (max-height: 600px) {
+  .book { scroll-padding-bottom: 5.5rem }
+  nav { position: sticky; bottom: -0.5rem; gap: 0.2rem; margin: 0; padding-block: 0.6rem; background: var(--night) }
+}
+
 /* On a phone, the two pages of a spread are one above the other. */
 @media (max-width: 720px) {
   .spread { grid-template-columns: 1fr; background: var(--paper) }
   .page { padding: 1rem }
-  nav { position: sticky; bottom: -0.5rem; gap: 0.2rem; margin: 0; padding-block: 0.6rem; background: var(--night) }
   nav .ghost { padding-inline: 0.5rem }
   .poem { grid-template-rows: auto 1fr auto; border-bottom: 1px solid #0002 }
   .page:has(+ .continued) { padding-bottom: 0.7rem }

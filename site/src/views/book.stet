@@ -14,7 +14,17 @@ pub view Book(reading: Reading) {
   live exchange = reading.exchange
   live last = glossary_spread(@exchange)
 
+  // On a small screen the book scrolls, and would otherwise stay where the last page left it.
+  task show_page {
+    restart on reading.spread
+
+    await next_draw()
+    Window.scroll("book", 0, 0)
+    if reading.marked is some(place) { Window.scroll_into_view("poem-{place}") }
+  }
+
   <dialog.Dialog
+    id="book"
     class="book"
     aria-label="The book"
     on.close={reader.close()}
@@ -88,7 +98,7 @@ view NightSpread(reading: Reading) {
 }
 
 view PoemPage(reading: Reading, place: Int, heading: Str) {
-  <div class="page poem" class.marked={reading.marked == place}>
+  <div id="poem-{place}" class="page poem" class.marked={reading.marked == place}>
     if not heading.is_empty() { <h2>{heading}</h2> }
     <Verse poem={reading.exchange.poems[place]}/>
     <footer>

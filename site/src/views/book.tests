@@ -73,6 +73,7 @@ test "on any screen, a page opens at its top, and a glossary entry at its poem" 
   set_time_limit(120s)
   (width, height) = each((320, 480), (667, 330), (844, 300), (1280, 800))
   tab = open_midway(long_history)
+  tab.set_reduced_motion(true)
   tab.resize(width, height)
   tab.click("The book so far")
   for number in 1..=long_history.size {
