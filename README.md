@@ -47,9 +47,11 @@ Outside rules/, the only claims are about the book's list of glossary entries. N
 
 ### Checked at run time
 
-Saved data is checked as it is loaded. It is refused if a poem breaks its pattern, a draft runs over, a draft or reply has two plain feelings, the number of poems is impossible, there is an answer but no reply, or the stranger is asking before the moonbow is whole. The page then starts afresh with an empty shelf, and at its next save keeps the old text under `waterfall.unread`. Other edits by hand, such as to a phrase's words or the moonbow, aren't noticed.
+Each saved book, and the exchange under way with its draft, is checked as it is loaded. It is refused if a poem breaks its pattern, a draft runs over, a draft or reply has two plain feelings, the number of poems is impossible, there is an answer but no reply, or the stranger is asking before the moonbow is whole. Other edits by hand, such as to a phrase's words or the moonbow, aren't noticed.
 
-That check reads the stranger's last poem, so a change to how poems are read is a change to the saved types, and `stet check` will ask you to confirm it.
+What is refused is set aside, the first screen says so, and the rest is loaded. Its text stays in the save, and comes back if a later version can read it. A save that isn't JSON at all is set aside whole. Setting aside is only tested.
+
+The check reads the stranger's last poem, so a change to how poems are read is a change to the saved types, and `stet check` will ask you to confirm it.
 
 ### Only tested
 

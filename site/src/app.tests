@@ -1,5 +1,7 @@
+import json
 import test_tabs { BrowserTab, css, open_tab }
 import ./playing { load, open_midway, write }
+import ./rules/keepsakes { Keepsakes }
 import ./rules/phrase { Feeling, Image }
 import ./rules/phrasebook { all_subjects, phrases_about }
 
@@ -88,7 +90,8 @@ test "a saved exchange that answers a reply you never wrote is set aside" {
   tab.reload()
   tab.click("Lift the stone")
   expect tab.texts(css("h1")) == ["The first night"]
-  expect tab.stored(:local, "waterfall.unread") == damaged
+  kept = json.decode<Keepsakes>(tab.stored(:local, "waterfall") else panic("nothing was saved"))
+  expect kept.unread == [json.parse(damaged).at("desk").json()]
 }
 
 test "an exchange that was saved before answers were kept is still loaded" {

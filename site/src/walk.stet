@@ -5,10 +5,13 @@ import ./rules/keepsakes { Keepsakes }
 import ./rules/phrase { Phrase }
 import ./rules/poem { LineNumber, Pattern }
 
-live saved = storage.slot("waterfall", Keepsakes {})
+live saved = storage.slot("waterfall", Keepsakes {}, from_text: read_saved)
 
 pub live desk = @saved.value.desk
 pub live shelf = @saved.value.shelf
+pub live has_unread = not @saved.value.unread.is_empty()
+
+fn read_saved(text: Str) -> Keepsakes? { Keepsakes.from_saved(text) }
 
 pub fn begin(pattern: Pattern) {
   seed = u32.wrap(Random.below(1 << 32))

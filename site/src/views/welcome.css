@@ -36,3 +36,5 @@ label small { color: var(--dim); line-height: 1.3 }
 .beats { font-size: 1.4rem; color: var(--gold) }
 
 button { justify-self: start; padding: 0.7rem 1.8rem; font-size: 1.1rem }
+
+.unread { margin: 0; font-style: italic; color: var(--gold) }

@@ -44,6 +44,11 @@ pub view Welcome() {
       </fieldset>
       <button class="primary">"Lift the stone"</button>
     </form>
+    if walk.has_unread {
+      <p class="unread">
+        "Some poems that were saved here couldn't be read. They are kept, in case they can be later."
+      </p>
+    }
     if not walk.shelf.is_empty() { <Shelf books={walk.shelf}/> }
   </div>
 }
