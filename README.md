@@ -20,7 +20,7 @@ Choose a pattern and lift the stone. Pick phrases from the tray until each line 
 - **A meeting.** A poem with no plain feeling, whose images mean longing and promise, is an invitation. It is accepted if the moonbow is whole. If you hold back, the stranger may ask, and a reply that ends on promise says yes, as does an invitation of your own.
 - **A farewell** comes if a poem with no plain feeling has an image that means parting, if the moonbow goes out, or if your ninth reply brings no meeting. If several apply, the first of those is the one told. Such a goodbye is a farewell even if it also ends on promise.
 
-The exchange, your draft and your shelf of books are kept in this browser. Any book can be downloaded as one HTML file. There are three strangers, and each book that you shelve brings the next.
+The exchange, your draft and your shelf of books are kept in this browser, even if it is killed. There is room for about 600 books, and the page says if a save fails. A save from an earlier version is copied at the first change, and the original still takes up its room. Any book can be downloaded as one HTML file. There are three strangers, and each book that you shelve brings the next.
 
 ## The rules that it keeps
 
@@ -57,7 +57,8 @@ The check reads the stranger's last poem, so a change to how poems are read is a
 
 - The stored counts match the words, by a separate count of their spelling, and there is always a phrase and an image for the stranger to use.
 - Which images the stranger picks, what they add of their own, the night on which they ask, and that a thoughtful player reaches a meeting.
-- All that the page shows, including the notes, the book, its links and the download. The page tests play a whole game, share a draft between two tabs, and load damaged saves.
+- All that the page shows, including the notes, the book, its links and the download. The page tests play a whole game, share a draft between two tabs, load damaged and earlier saves, and follow the glossary's links on small screens.
+- That poems outlast a killed browser, by test/killed_browser.py, which `stet test --scripts` runs.
 
 The tests also play generated games, and 180 fixed ones that reach every ending, with several phrases to a line. They compare each night with a plain model of "How to play", in rules/model.tests. In the fixed games, they compare what the notes foretold with what happened, and follow each link in the downloaded glossary.
 

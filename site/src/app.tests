@@ -76,27 +76,27 @@ test "someone who follows the page's own advice comes to a meeting" {
 test "a saved poem that breaks its pattern is never shown" {
   tab = open_midway(["moth heron sorrow"])
   expect tab.is_visible("The first night")
-  saved = tab.stored(:local, "waterfall") else panic("nothing was saved")
-  tab.store(:local, "waterfall", saved.replace(`"syllables":7`, `"syllables":6`))
+  saved = tab.stored(:unsent, "waterfall") else panic("nothing was saved")
+  tab.store(:unsent, "waterfall", saved.replace(`"syllables":7`, `"syllables":6`))
   tab.reload()
   expect tab.is_visible("Lift the stone")
 }
 
 test "a saved exchange that answers a reply you never wrote is set aside" {
   tab = open_midway(["moth heron sorrow"])
-  saved = tab.stored(:local, "waterfall") else panic("nothing was saved")
+  saved = tab.stored(:unsent, "waterfall") else panic("nothing was saved")
   damaged = saved.replace(`"seed":7`, `"seed":7,"answered":"comfort"`)
-  tab.store(:local, "waterfall", damaged)
+  tab.store(:unsent, "waterfall", damaged)
   tab.reload()
   tab.click("Lift the stone")
   expect tab.texts(css("h1")) == ["The first night"]
-  kept = json.decode<Keepsakes>(tab.stored(:local, "waterfall") else panic("nothing was saved"))
+  kept = json.decode<Keepsakes>(tab.stored(:unsent, "waterfall") else panic("nothing was saved"))
   expect kept.unread == [json.parse(damaged).at("desk").json()]
 }
 
 test "an exchange that was saved before answers were kept is still loaded" {
   tab = open_midway(["fox - doubt", "fox - wonder", "moth heron sorrow"])
-  expect tab.stored(:local, "waterfall") is some(saved) and not saved.contains("answered")
+  expect tab.stored(:unsent, "waterfall") is some(saved) and not saved.contains("answered")
   expect tab.texts(css(".letter .margin p")) == ["Their poem ends on sorrow. Hint"]
 }
 

@@ -8,7 +8,7 @@ import ./rules/samples { haiku }
 pub fn load(tab: BrowserTab, history: [Str], rest: Str) {
   poems = json.encode(history.map(names => haiku(names)))
   exchange = `{"stranger":"baker","pattern":"haiku","seed":7,"poems":` + "{poems},{rest}\}"
-  tab.store(:local, "waterfall", `{"desk":{"exchange":` + exchange + "\}\}")
+  tab.store(:unsent, "waterfall", `{"desk":{"exchange":` + exchange + "\}\}")
   tab.reload()
 }
 

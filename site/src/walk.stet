@@ -5,7 +5,10 @@ import ./rules/keepsakes { Keepsakes }
 import ./rules/phrase { Phrase }
 import ./rules/poem { LineNumber, Pattern }
 
-live saved = storage.slot("waterfall", Keepsakes {}, from_text: read_saved)
+// Only the area :unsent outlasts a killed browser. Earlier versions saved in :local, so what they
+// left there stands in until the first change.
+live earlier = storage.slot("waterfall", Keepsakes {}, from_text: read_saved)
+live saved = storage.slot("waterfall", @earlier.value, from_text: read_saved, area: :unsent)
 
 pub live desk = @saved.value.desk
 pub live shelf = @saved.value.shelf

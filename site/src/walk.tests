@@ -1,9 +1,8 @@
-// What the page keeps, when what it finds saved is damaged.
+// What the page keeps, when what it finds saved is damaged or from an earlier version.
 import json
-import test_tabs { BrowserTab, css, open_tab }
+import test_tabs { BrowserTab, TabStorageArea, css, open_tab }
+import ./playing { draft_lines }
 import ./rules/games { play }
-
-with test_tabs
 
 // Returns three finished books, and then a desk with a draft on it, each as it is saved.
 fn saved_pieces() -> List<Text> {
@@ -15,14 +14,34 @@ fn saved_pieces() -> List<Text> {
   books + [json.encode(play(:nurse, :haiku, 4, 4)[1])]
 }
 
-fn open_saved(pieces: [Text]) -> BrowserTab {
+fn save_of(pieces: [Text]) -> Text {
+  "\{\"desk\":{pieces[3]},\"shelf\":[{pieces[..3].join(",")}]\}"
+}
+
+fn open_saved(pieces: [Text], area: TabStorageArea = :unsent) -> BrowserTab {
   tab = open_tab("/")
-  tab.store(:local, "waterfall", "\{\"desk\":{pieces[3]},\"shelf\":[{pieces[..3].join(",")}]\}")
+  tab.store(area, "waterfall", save_of(pieces))
   tab.reload()
   tab
 }
 
-test "a damaged exchange on the desk doesn't empty the shelf" {
+test "what an earlier version saved is carried on with, and doesn't come back over later work"
+    with test_tabs {
+  tab = open_saved(saved_pieces(), area: :local)
+  other = open_tab("/")
+  expect tab.is_visible("The second night") and not draft_lines(tab).has("")
+  tab.click("Leave it under the stone")
+  expect other.is_visible("The third night")
+  tab.reload()
+  expect tab.is_visible("The third night")
+
+  tab.click("Start over")
+  tab.click("Give them up")
+  tab.reload()
+  expect tab.count(css(".shelf li")) == 3
+}
+
+test "a damaged exchange on the desk doesn't empty the shelf" with test_tabs {
   var pieces = saved_pieces()
   pieces[3] = pieces[3].replace(`"haiku"`, `"whisper"`)
   tab = open_saved(pieces)
@@ -38,9 +57,7 @@ const damage: [(Str, Str)] = [
   (`"poems":`, `"verses":`),
 ]
 
-test "whichever pieces are damaged, the others are shown, and the damaged ones are told of and kept" (
-  harms: [Harm?; 4],
-) {
+fn damaged_pieces(harms: [Harm?; 4]) -> List<Text> {
   var pieces = saved_pieces()
   for at, harm in harms {
     if harm is some(kind) {
@@ -48,6 +65,32 @@ test "whichever pieces are damaged, the others are shown, and the damaged ones a
     }
   }
 
+  pieces
+}
+
+test "whichever pieces are damaged, the others are read, and the damaged ones are kept" (
+  harms: [Harm?; 4],
+) {
+  pieces = damaged_pieces(harms)
+  kept = read_saved(save_of(pieces)) else panic("nothing was read")
+  expect kept.desk.map(it => json.encode(it))
+    == if harms[3] is none { some(pieces[3]) } else { none }
+  expect kept.shelf.map(book => json.encode(book))
+    == [0, 1, 2].filter(at => harms[at] is none).map(at => pieces[at])
+  expect kept.unread == [3, 0, 1, 2].filter(at => harms[at] is not none).map(at => pieces[at])
+  expect read_saved(json.encode(kept)) == kept
+}
+
+test "the page shows what is sound, tells of what is damaged, and keeps it through later saves"
+    with test_tabs {
+  set_time_limit(120s)
+  harms: [Harm?; 4] = each(
+    [none, none, none, none],
+    [none, some(1), none, none],
+    [none, none, none, some(2)],
+    [some(0), some(1), some(2), some(3)],
+  )
+  pieces = damaged_pieces(harms)
   tab = open_saved(pieces)
   expect tab.is_visible("The second night") == (harms[3] is none)
   if harms[3] is not none { tab.click("Lift the stone") }
@@ -57,6 +100,6 @@ test "whichever pieces are damaged, the others are shown, and the damaged ones a
 
   expect tab.count(css(".shelf li")) == harms[..3].count(harm => harm is none)
   expect tab.count(css(".unread")) == if harms.any(harm => harm is not none) { 1 } else { 0 }
-  text = tab.stored(:local, "waterfall") else panic("nothing was saved")
+  text = tab.stored(:unsent, "waterfall") else panic("nothing was saved")
   for at, harm in harms { expect harm is none or text.contains(json.quote(pieces[at])) }
 }
