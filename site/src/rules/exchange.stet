@@ -129,7 +129,7 @@ pub fn Exchange.reply(edit self, poem: Poem) {
     (@ending is some(:meeting(_))) == (old @closeness == whole_bow)
   }
 
-  // Nobody meets unless one of them proposed it without plain words, or after saying goodbye.
+  // Nobody meets unless one of them proposed it without plain words, and a goodbye never meets.
   claim if succeeds and @ending is some(:meeting(_)) {
     (message(old @poems, poem) is :invitation(_, _) or old @latest_message() is :invitation(_, _))
       and message(old @poems, poem) is not :goodbye

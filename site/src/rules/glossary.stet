@@ -90,6 +90,9 @@ pub fn entries(poems: [Poem], image: Image) -> List<Entry> {
     if establishes(poems, at, image) { result.any(entry => entry.poem == at) }
   }
 
+  // They are in the order of the poems, so none is listed twice.
+  claim every at in 1..result.size { result[at - 1].poem < result[at].poem }
+
   // The glossary never misleads: its last word on an image is how the image will be read.
   claim result.last()?.meaning == meaning(poems, image)
 
