@@ -9,6 +9,16 @@ It is a page of HTML and SVG, written in Stet. Stet's pages are experimental, an
     stet prove
     stet release        # writes the site to site/dist
 
+## Open questions
+
+SPEC.md doesn't settle these. Each says what the page does today.
+
+- **May a yes also say parting?** Once the stranger has asked, a reply that has a plain feeling and ends on promise brings a meeting, even if it says "farewell" on the way. Parting could rule out a yes.
+- **May the stranger promise to stay as they leave?** They answer your ninth reply as they would any other, so one poem can say both promise and parting. They could answer that one with sorrow.
+- **Should a meeting's two images keep their meanings?** Your yes can turn one. So can the stranger's last poem, if all ten images have meanings. The ending then tells of a promise that the glossary lists as former.
+- **Should the page say sooner that a meeting is out of reach?** It lists what you still need until the ninth night, even when the moonbow can't be whole in time.
+- **Should the shelf be open during an exchange?** It is only on the first screen, so to reread a book you have to finish or give up. No book can be removed.
+
 ## How to play
 
 Choose a pattern and lift the stone. Pick phrases from the tray until each line has its syllables, and press a phrase in your poem to take it back. The notes under your poem say how it will be read.
