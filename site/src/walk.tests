@@ -41,6 +41,53 @@ test "what an earlier version saved is carried on with, and doesn't come back ov
   expect tab.count(css(".shelf li")) == 3
 }
 
+// An earlier version saved these four books, so don't make them afresh. The oldest first, they have
+// a yes that says parting, a farewell that says promise, a yes that turns the hour's image, and a
+// last poem of the stranger's that turns the place's.
+const old_shelf: Str = embed "old_shelf.json"
+
+// Opens one of the old books, counting from the oldest.
+fn open_old_book(number: Int) -> BrowserTab {
+  tab = open_tab("/")
+  tab.store(:unsent, "waterfall", old_shelf)
+  tab.reload()
+  expect tab.count(css(".shelf li")) == 4 and tab.count(css(".unread")) == 0
+  tab.click(css(".shelf li:nth-child({5 - number}) button"))
+  tab
+}
+
+test "books that ended under earlier rules are read just as they were saved" {
+  kept = read_saved(old_shelf) else panic("nothing was read")
+  expect kept.unread == []
+  expect json.encode(kept.shelf) == json.parse(old_shelf).at("shelf").json()
+}
+
+test "an old meeting that came from parting, and an old farewell that promises, open as they were"
+    with test_tabs {
+  (number, glossary, footnote, outcome) = each(
+    (
+      1,
+      "bell longing 1, heron gladness 5, moth parting 4, pine promise 2",
+      "bell: longing · heron: gladness",
+      "But the bell was longing and the pine was a promise, so as the night bell fades",
+    ),
+    (
+      2,
+      "bell longing 1, bridge parting 19, moth doubt 18, pine promise 2",
+      "pine: promise · bridge: parting",
+      "The moon has grown too thin",
+    ),
+  )
+  tab = open_old_book(number)
+  tab.click("Glossary")
+  (images, meanings) = (tab.texts(css(".definition h3")), tab.texts(css(".definition h3 + p")))
+  listed =
+    List.filled_by(images.size, at => "{images[at]} {meanings[at].replace(", from poem", "")}")
+  expect listed.join(", ") == glossary
+  tab.click("Previous page")
+  expect tab.texts(css(".footnote")) == [footnote] and tab.has_text(css(".afterword"), outcome)
+}
+
 test "a damaged exchange on the desk doesn't empty the shelf" with test_tabs {
   var pieces = saved_pieces()
   pieces[3] = pieces[3].replace(`"haiku"`, `"whisper"`)
