@@ -19,6 +19,11 @@ pub fn open_midway(history: [Str], closeness: Int = 5) -> BrowserTab {
   tab
 }
 
+// Opens the page just after poem 3, in which the stranger asks with the bell and the pine.
+pub fn open_when_asked() -> BrowserTab {
+  open_midway(["bell - longing", "pine - promise", "- bell pine"], closeness: 15)
+}
+
 // Finds each phrase under its own tab, and presses it.
 pub fn write(tab: BrowserTab, texts: [Str]) {
   known = all_subjects().flat_map(subject => phrases_about(subject))

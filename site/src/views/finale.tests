@@ -1,5 +1,5 @@
 import test_tabs { css, open_tab }
-import ../playing { open_midway, send, write }
+import ../playing { open_midway, open_when_asked, send, write }
 
 with test_tabs
 
@@ -35,6 +35,19 @@ test "the stranger's invitation can be accepted as the hint says" {
   expect tab.is_visible("This says yes.")
   tab.click("Leave it under the stone")
   expect tab.has_text(css(".finale"), "They never asked")
+}
+
+test "a reply that says parting isn't a yes, though it ends on promise" {
+  tab = open_when_asked()
+  write(tab, ["a moth on my sleeve", "it is time I said goodbye", "wind high in the pine"])
+  expect tab.texts(css(".draft .margin p")).last() == "It also says parting, so it isn't a yes."
+  tab.click("Leave it under the stone")
+
+  expect tab.texts(css("h1")) == ["The third night"]
+  expect tab.texts(css(".progress h2")) == ["The moonbow 14 of 15"]
+  expect tab.has_text(css(".letter .margin p"), "your pine as promise, and answered with longing.")
+  tab.click("The book so far")
+  expect tab.has_text(css(".definition", text: "moth"), "parting, from poem 4")
 }
 
 test "a farewell is flagged before it is left, and puts out the moonbow" {
