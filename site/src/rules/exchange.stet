@@ -129,18 +129,19 @@ pub fn Exchange.reply(edit self, poem: Poem) {
     (@ending is some(:meeting(_))) == (old @closeness == whole_bow)
   }
 
-  // Nobody meets unless one of them proposed it without plain words, and a goodbye never meets.
+  // Nobody meets unless one of them proposed it without plain words.
   claim if succeeds and @ending is some(:meeting(_)) {
-    (message(old @poems, poem) is :invitation(_, _) or old @latest_message() is :invitation(_, _))
-      and message(old @poems, poem) is not :goodbye
+    message(old @poems, poem) is :invitation(_, _) or old @latest_message() is :invitation(_, _)
   }
 
-  // If they have asked, a reply that ends on promise says yes, unless it is a goodbye. The only
+  // No meeting comes from a reply that says parting, plainly or by an image.
+  claim if succeeds and says(old @poems, poem, :parting) { @ending is not some(:meeting(_)) }
+
+  // If they have asked, a reply that ends on promise says yes, unless it says parting. The only
   // other way to say yes is to ask them back.
-  spec is_goodbye = is_wordless(poem) and says(old @poems, poem, :parting)
   claim if succeeds and old @latest_message() is :invitation(_, _) {
     (@ending is some(:meeting(_)))
-      == ((ends_on(old @poems, poem, :promise) and not is_goodbye)
+      == ((ends_on(old @poems, poem, :promise) and not says(old @poems, poem, :parting))
         or message(old @poems, poem) is :invitation(_, _))
   }
 
@@ -163,6 +164,7 @@ pub fn Exchange.reply(edit self, poem: Poem) {
   }
 
   // Each farewell comes exactly when it is due. If several are, the first of these is the one told.
+  spec is_goodbye = is_wordless(poem) and says(old @poems, poem, :parting)
   claim if succeeds { (@ending == Ending.farewell(:chosen)) == is_goodbye }
   claim if succeeds {
     (@ending == Ending.farewell(:estranged)) == (@closeness == 0 and not is_goodbye)

@@ -28,6 +28,13 @@ fn ideas(exchange: Exchange, care: Care, edit rng: Rng) -> List<Subject> {
     return jumble
   }
 
+  // An answer to their invitation may say something else on its way to a promise.
+  if exchange.latest_message() is :invitation(place, hour) and rng.below(2) == 0 {
+    image = pick([stray, :image(place), :image(hour)], edit rng)
+    aside = pick([Feeling.parting, :doubt, :promise], edit rng)
+    return [image, :feeling(aside), word(exchange, :promise, edit rng)]
+  }
+
   if exchange.closeness >= whole_bow - 1 and rng.below(2) == 0 {
     first = pick([Feeling.longing, :longing, :gladness, :parting], edit rng)
     return [word(exchange, first, edit rng), word(exchange, :promise, edit rng)]

@@ -83,7 +83,7 @@ fn ending_after(bow: Int, night: Int, theirs: Heard, yours: Heard) -> Ending? {
   match (theirs.message(), yours.message()) {
     (_, :goodbye) => Ending.farewell(:chosen)
     (_, :invitation(place, hour)) if bow == 15 => Ending.meeting(Meeting { place, hour, proposer })
-    (:invitation(place, hour), :feeling(:promise)) =>
+    (:invitation(place, hour), :feeling(:promise)) if not yours.has(:parting) =>
       Ending.meeting(Meeting { place, hour, proposer })
     _ if bow_after(bow, theirs, yours) == 0 => Ending.farewell(:estranged)
     _ if night == 9 => Ending.farewell(:moonset)
