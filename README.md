@@ -13,7 +13,6 @@ It is a page of HTML and SVG, written in Stet. Stet's pages are experimental, an
 
 SPEC.md doesn't settle these. Each says what the page does today.
 
-- **May a yes also say parting?** Once the stranger has asked, a reply that has a plain feeling and ends on promise brings a meeting, even if it says "farewell" on the way. Parting could rule out a yes.
 - **May the stranger promise to stay as they leave?** They answer your ninth reply as they would any other, so one poem can say both promise and parting. They could answer that one with sorrow.
 - **Should a meeting's two images keep their meanings?** Your yes can turn one. So can the stranger's last poem, if all ten images have meanings. The ending then tells of a promise that the glossary lists as former.
 - **Should the page say sooner that a meeting is out of reach?** It lists what you still need until the ninth night, even when the moonbow can't be whole in time.
@@ -27,7 +26,7 @@ Choose a pattern and lift the stone. Pick phrases from the tray until each line 
 - **Their images.** Echo one by using it, turn it by giving it a new feeling, or ignore it.
 - **Their answer.** The stranger answers the feeling that your poem ends on, more warmly as the moonbow grows. If that answer already has an image, they use the image alone, and may add something of their own.
 - **The moonbow** starts at 4 of 15. Echoing or turning an image adds 1, and ignoring them all costs 1. Giving what they hope for (see Hint) adds 2, or 3 with no plain feeling. A feeling that stings, such as gladness at their sorrow, costs 2, unless the poem also gives what they hope for. Parting always stings, and nothing makes up for it.
-- **A meeting.** A poem with no plain feeling, whose images mean longing and promise, is an invitation. It is accepted if the moonbow is whole. If you hold back, the stranger may ask, and a reply that ends on promise says yes, as does an invitation of your own.
+- **A meeting.** A poem with no plain feeling, whose images mean longing and promise, is an invitation. It is accepted if the moonbow is whole. If you hold back, the stranger may ask, and a reply that ends on promise says yes, as does an invitation of your own. A reply that says parting, plainly or by an image, is never a yes. If it has a plain feeling, it is otherwise read as any other poem.
 - **A farewell** comes if a poem with no plain feeling has an image that means parting, if the moonbow goes out, or if your ninth reply brings no meeting. If several apply, the first of those is the one told. Such a goodbye is a farewell even if it also ends on promise.
 
 The exchange, your draft and your shelf of books are kept in this browser, even if it is killed. There is room for about 600 books, and the page says if a save fails. A save from an earlier version is copied at the first change, and the original still takes up its room. Any book can be downloaded as one HTML file. There are three strangers, and each book that you shelve brings the next.
@@ -44,7 +43,7 @@ These hold for every call that returns:
 - **The stranger reads images by their history, and answers that meaning.** An image means the feeling most lately set beside it in this exchange. Unless your poem is an invitation or a goodbye, they hear the feeling that it ends on, and no other. Their poem says the answer to what was heard, and never in plain words if that answer already has an image.
 - **Each glossary entry points to the poem that established it.** That poem gave the image a meaning that it didn't have just before. No such poem is left out or listed twice, the entries are in order, and an image's latest entry is how it will be read.
 - **The moonbow** starts at 4, and moves by the sums above. A meeting makes it whole.
-- **A meeting** comes in just two ways. Your invitation is accepted exactly when the moonbow is whole. The stranger's is accepted exactly when your reply is an invitation too, or ends on promise and isn't a goodbye. They never ask before the moonbow is whole. The place and the hour are those of the latest invitation. They accept yours by saying it back, and their last poem never proposes another place or hour.
+- **A meeting** comes in just two ways. Your invitation is accepted exactly when the moonbow is whole. The stranger's is accepted exactly when your reply is an invitation too, or ends on promise and doesn't say parting. No meeting comes from a reply that says parting. They never ask before the moonbow is whole. The place and the hour are those of the latest invitation. They accept yours by saying it back, and their last poem never proposes another place or hour.
 - **Each of the three farewells** comes exactly when "How to play" says, so an exchange ends by your ninth reply. The stranger's poem says parting if it is a farewell, and never otherwise.
 - Neither a reply nor work on a draft changes an earlier poem.
 - No index or sum goes out of range in rules/ or notes.stet, whatever exchange was loaded. Counters are left to a check at run time.

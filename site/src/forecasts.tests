@@ -5,6 +5,7 @@ import ./rules/exchange { Ending }
 import ./rules/games { sample_games }
 import ./rules/glossary { meaning }
 import ./rules/phrase { Feeling, Image }
+import ./rules/reading { message }
 import ./rules/stranger { answer }
 
 test "a reply brings a meeting or a goodbye exactly when its last note said that it would" {
@@ -20,6 +21,23 @@ test "a reply brings a meeting or a goodbye exactly when its last note said that
       expect proposer == "nobody" or next_step(desk.exchange).starts_with("To ask")
     }
   }
+}
+
+test "a note blames parting exactly when a promise in answer to their invitation brings no meeting" {
+  var blamed = 0
+  for desks in sample_games() {
+    for night in 1..desks.size {
+      (desk, ending) = (desks[night - 1], desks[night].exchange.ending)
+      is_spoiled = desk.exchange.latest_message() is :invitation(_, _)
+        and message(desk.exchange.poems, desk.draft) is :feeling(:promise)
+        and ending is not some(:meeting(_))
+      note = preview(desk.exchange, desk.draft).last()
+      expect (note == "It also says parting, so it isn't a yes.") == is_spoiled
+      if is_spoiled { blamed += 1 }
+    }
+  }
+
+  expect blamed > 0
 }
 
 test "the feeling that a note names is the one that they answer, and say that they heard" {

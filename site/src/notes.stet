@@ -4,7 +4,7 @@ import ./rules/exchange { Exchange }
 import ./rules/glossary { entries, gives, images_for, meaning }
 import ./rules/phrase { Image }
 import ./rules/poem { Poem }
-import ./rules/reading { Stance, image_saying, images_in, message }
+import ./rules/reading { Stance, image_saying, images_in, message, says }
 import ./rules/stranger { nights }
 
 must only panic explicitly
@@ -88,6 +88,8 @@ fn upshot(exchange: Exchange, draft: Poem) -> Text {
   match message(exchange.poems, draft) {
     :nothing => "So far, it says nothing that they can answer."
     :goodbye => "This is a farewell. It will end the exchange."
+    :feeling(:promise) if is_asked and says(exchange.poems, draft, :parting) =>
+      "It also says parting, so it isn't a yes."
     :invitation(_, _) | :feeling(:promise) if is_asked => "This says yes."
     :invitation(_, _) if exchange.closeness == whole_bow => "This asks them to meet you."
     :invitation(_, _) => "This asks them to meet you, though the moonbow isn't whole."

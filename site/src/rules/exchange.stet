@@ -189,7 +189,7 @@ pub fn Exchange.reply(edit self, poem: Poem) {
 
   heard = message(@poems, poem)
   closeness = reception(@poems, poem).move(@closeness)
-  ending = @ending_after(heard, closeness)
+  ending = @ending_after(poem, heard, closeness)
   var poems = @poems + [poem]
   theirs = @write_back(poems, heard, closeness, ending)
   poems.push(theirs)
@@ -200,14 +200,15 @@ pub fn Exchange.reply(edit self, poem: Poem) {
   @ending = ending
 }
 
-fn Exchange.ending_after(self, heard: Message, closeness: Closeness) -> Ending? {
+fn Exchange.ending_after(self, poem: Poem, heard: Message, closeness: Closeness) -> Ending? {
   invited = @latest_message()
   if heard is :invitation(place, hour) and @closeness == whole_bow {
     proposer: Walker = if invited is :invitation(_, _) { :stranger } else { :you }
     return :meeting(Meeting { place, hour, proposer })
   }
 
-  if invited is :invitation(place, hour) and heard is :feeling(:promise) {
+  is_yes = heard is :feeling(:promise) and not says(@poems, poem, :parting)
+  if invited is :invitation(place, hour) and is_yes {
     return :meeting(Meeting { place, hour, proposer: :stranger })
   }
 

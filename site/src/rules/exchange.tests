@@ -95,13 +95,14 @@ fn ending_when_asked(reply: Str) -> Ending? {
   exchange.ending
 }
 
-test "a yes has to end on promise or ask them back, and must not be a goodbye" {
+test "a yes has to end on promise or ask them back, and must not say parting" {
   agreed = Ending.meeting(Meeting { place: :pine, hour: :bell, proposer: :stranger })
   for yes in [
     "- - promise",
     "- - fox+pine",
     "moth+doubt - pine+-",
     "bell+promise - -",
+    "boat+promise - -",
     "pine - bell",
   ] {
     expect ending_when_asked(yes) == agreed
@@ -109,6 +110,8 @@ test "a yes has to end on promise or ask them back, and must not be a goodbye" {
 
   expect ending_when_asked("- - pine+fox") is none
   expect ending_when_asked("- - pine+doubt") is none
+  expect ending_when_asked("moth parting pine") is none
+  expect ending_when_asked("boat moth promise") is none
   expect ending_when_asked("boat - pine") == Ending.farewell(:chosen)
 }
 
@@ -196,6 +199,13 @@ test "on the last night, a meeting, a goodbye and a dark bow each come before th
   expect ending_on_last_night("- boat -", 1) == Ending.farewell(:chosen)
   expect ending_on_last_night("- - -", 1) == Ending.farewell(:estranged)
   expect ending_on_last_night("- - -", 2) == Ending.farewell(:moonset)
+}
+
+test "a ninth reply that would be a yes but for parting ends in the moonset" {
+  history = List.filled(15, "bell - longing") + ["pine - promise", "- bell pine"]
+  var exchange = midway(history, closeness: whole_bow)
+  exchange.reply(haiku("moth parting pine"))
+  expect exchange.ending == Ending.farewell(:moonset) and exchange.closeness == 14
 }
 
 // Writes as a thoughtful player would: echo them, give what they hope for, and ask when it's time.

@@ -47,7 +47,7 @@ test "a reply that says parting isn't a yes, though it ends on promise" {
   expect tab.texts(css(".progress h2")) == ["The moonbow 14 of 15"]
   expect tab.has_text(css(".letter .margin p"), "your pine as promise, and answered with longing.")
   tab.click("The book so far")
-  expect tab.has_text(css(".definition", text: "moth"), "parting, from poem 4")
+  expect tab.has_text(css(".definition", showing: "moth"), "parting, from poem 4")
 }
 
 test "a farewell is flagged before it is left, and puts out the moonbow" {
