@@ -61,6 +61,19 @@ test "a farewell is flagged before it is left, and puts out the moonbow" {
   expect tab.attribute(css(".band:last-child"), "stroke-dasharray") == "0 16"
 }
 
+test "a farewell answers your doubt with sorrow, and not with a promise" {
+  tab = open_midway(
+    ["bell - longing", "pine - promise"] + List.filled(15, "moth - wonder"),
+    closeness: 10,
+  )
+  send(tab, ["a moth on my sleeve", "the falls talk on in the dark", "my courage falters"])
+  [gloss] = tab.texts(css(".finale > small")) else panic("their poem has no gloss")
+  expect gloss.contains(": sorrow")
+    and gloss.contains(": parting")
+    and not gloss.contains("promise")
+  expect tab.has_text(css(".finale"), "The moon has grown too thin")
+}
+
 test "the landscape shows each image that has a meaning, with what it means now" {
   tab = open_midway(["fox - wonder", "heron - doubt", "moth heron sorrow"])
   expect tab.texts(css(".spirit text")) == ["sorrow", "wonder"]
