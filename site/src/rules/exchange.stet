@@ -95,23 +95,22 @@ pub fn Exchange.reply(edit self, poem: Poem) {
   // What was written stays written.
   claim if succeeds { @poems == old @poems + [poem, @latest()] }
 
-  // The stranger reads your poem by the history of its images, and their poem says the answer.
+  // The stranger reads your poem by the history of its images, and answers that. In a farewell,
+  // sorrow takes the place of promise.
+  spec usual = answer(message(old @poems, poem), mood(old @closeness))
   claim if succeeds {
-    says(
-      @poems[..@poems.size - 1],
-      @latest(),
-      answer(message(old @poems, poem), mood(old @closeness)),
-    )
+    @answered == if usual == :promise and @ending is some(:farewell(_)) { Feeling.sorrow } else { usual }
+  }
+
+  // Their poem says the answer.
+  claim if succeeds and @answered is some(feeling) {
+    says(@poems[..@poems.size - 1], @latest(), feeling)
   }
 
   // An answer that already has an image is never said plainly.
   claim if succeeds and @answered is some(feeling) {
     images_for(@poems[..@poems.size - 1], feeling).is_empty()
       or not @latest().subjects().has(:feeling(feeling))
-  }
-
-  claim if succeeds {
-    @answered == answer(message(old @poems, poem), mood(old @closeness))
   }
 
   // The moonbow moves by how the reply is received, and a meeting makes it whole.
@@ -181,6 +180,11 @@ pub fn Exchange.reply(edit self, poem: Poem) {
   // The stranger never leaves without saying so, and never says so and stays.
   claim if succeeds {
     says(@poems[..@poems.size - 1], @latest(), :parting) == (@ending is some(:farewell(_)))
+  }
+
+  // They never promise as they leave, plainly or by an image.
+  claim if succeeds and @ending is some(:farewell(_)) {
+    not says(@poems[..@poems.size - 1], @latest(), :promise)
   }
 
   if @ending is not none { fail Refusal.has_ended }

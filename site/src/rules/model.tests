@@ -98,8 +98,9 @@ fn expect_agreement(desks: [Desk]) {
     exchange = desks[night].exchange
     yours = notebook.hear(desks[night - 1].draft)
     mood: Mood = if bow == 15 { :close } else if bow >= 8 { :warm } else { :wary }
-    due = answer(yours.message(), mood)
+    var due = answer(yours.message(), mood)
     ending = ending_after(bow, night, theirs, yours)
+    if ending is some(:farewell(_)) and due == :promise { due = :sorrow }
     bow = if ending is some(:meeting(_)) { 15 } else { bow_after(bow, theirs, yours) }
     theirs = notebook.hear(exchange.poems[2 * night])
 
