@@ -13,7 +13,6 @@ It is a page of HTML and SVG, written in Stet. Stet's pages are experimental, an
 
 SPEC.md doesn't settle these. Each says what the page does today.
 
-- **May the stranger promise to stay as they leave?** They answer your ninth reply as they would any other, so one poem can say both promise and parting. They could answer that one with sorrow.
 - **Should a meeting's two images keep their meanings?** Your yes can turn one. So can the stranger's last poem, if all ten images have meanings. The ending then tells of a promise that the glossary lists as former.
 - **Should the page say sooner that a meeting is out of reach?** It lists what you still need until the ninth night, even when the moonbow can't be whole in time.
 - **Should the shelf be open during an exchange?** It is only on the first screen, so to reread a book you have to finish or give up. No book can be removed.
@@ -24,7 +23,7 @@ Choose a pattern and lift the stone. Pick phrases from the tray until each line 
 
 - **Meanings.** A plain feeling settles on the nearest image before it, or else on the first one after it. The image keeps that meaning until either of you sets another feeling beside it. A reply may say only one feeling plainly.
 - **Their images.** Echo one by using it, turn it by giving it a new feeling, or ignore it.
-- **Their answer.** The stranger answers the feeling that your poem ends on, more warmly as the moonbow grows. If that answer already has an image, they use the image alone, and may add something of their own.
+- **Their answer.** The stranger answers the feeling that your poem ends on, more warmly as the moonbow grows. If that answer already has an image, they use the image alone, and may add something of their own. In a farewell, an answer that would have been promise is sorrow.
 - **The moonbow** starts at 4 of 15. Echoing or turning an image adds 1, and ignoring them all costs 1. Giving what they hope for (see Hint) adds 2, or 3 with no plain feeling. A feeling that stings, such as gladness at their sorrow, costs 2, unless the poem also gives what they hope for. Parting always stings, and nothing makes up for it.
 - **A meeting.** A poem with no plain feeling, whose images mean longing and promise, is an invitation. It is accepted if the moonbow is whole. If you hold back, the stranger may ask, and a reply that ends on promise says yes, as does an invitation of your own. A reply that says parting, plainly or by an image, is never a yes. If it has a plain feeling, it is otherwise read as any other poem.
 - **A farewell** comes if a poem with no plain feeling has an image that means parting, if the moonbow goes out, or if your ninth reply brings no meeting. If several apply, the first of those is the one told. Such a goodbye is a farewell even if it also ends on promise.
@@ -44,7 +43,7 @@ These hold for every call that returns:
 - **Each glossary entry points to the poem that established it.** That poem gave the image a meaning that it didn't have just before. No such poem is left out or listed twice, the entries are in order, and an image's latest entry is how it will be read.
 - **The moonbow** starts at 4, and moves by the sums above. A meeting makes it whole.
 - **A meeting** comes in just two ways. Your invitation is accepted exactly when the moonbow is whole. The stranger's is accepted exactly when your reply is an invitation too, or ends on promise and doesn't say parting. No meeting comes from a reply that says parting. They never ask before the moonbow is whole. The place and the hour are those of the latest invitation. They accept yours by saying it back, and their last poem never proposes another place or hour.
-- **Each of the three farewells** comes exactly when "How to play" says, so an exchange ends by your ninth reply. The stranger's poem says parting if it is a farewell, and never otherwise.
+- **Each of the three farewells** comes exactly when "How to play" says, so an exchange ends by your ninth reply. The stranger's poem says parting if it is a farewell, and never otherwise. A new farewell never says promise, plainly or by an image.
 - Neither a reply nor work on a draft changes an earlier poem.
 - No index or sum goes out of range in rules/ or notes.stet, whatever exchange was loaded. Counters are left to a check at run time.
 

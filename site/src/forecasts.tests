@@ -50,7 +50,8 @@ test "the feeling that a note names is the one that they answer, and say that th
       })
 
       feeling = named else continue
-      due = answer(:feeling(feeling), mood(desk.exchange.closeness))
+      var due = answer(:feeling(feeling), mood(desk.exchange.closeness))
+      if due == :promise and after.ending is some(:farewell(_)) { due = :sorrow }
       expect after.answered == due
       expect how_they_read(after).ends_with(" {feeling.name}, and answered with {due.name}.")
     }

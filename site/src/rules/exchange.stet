@@ -99,7 +99,8 @@ pub fn Exchange.reply(edit self, poem: Poem) {
   // sorrow takes the place of promise.
   spec usual = answer(message(old @poems, poem), mood(old @closeness))
   claim if succeeds {
-    @answered == if usual == :promise and @ending is some(:farewell(_)) { Feeling.sorrow } else { usual }
+    @answered
+      == if usual == :promise and @ending is some(:farewell(_)) { Feeling.sorrow } else { usual }
   }
 
   // Their poem says the answer.
@@ -194,12 +195,13 @@ pub fn Exchange.reply(edit self, poem: Poem) {
   heard = message(@poems, poem)
   closeness = reception(@poems, poem).move(@closeness)
   ending = @ending_after(poem, heard, closeness)
+  answered = @answer_to(heard, ending)
   var poems = @poems + [poem]
   theirs = @write_back(poems, heard, closeness, ending)
   poems.push(theirs)
 
   @poems = poems
-  @answered = answer(heard, mood(@closeness))
+  @answered = answered
   @closeness = if ending is some(:meeting(_)) { whole_bow } else { closeness }
   @ending = ending
 }
@@ -221,6 +223,12 @@ fn Exchange.ending_after(self, poem: Poem, heard: Message, closeness: Closeness)
   if @night() == nights { :farewell(:moonset) } else { none }
 }
 
+// Someone who is leaving can't promise to stay.
+fn Exchange.answer_to(self, heard: Message, ending: Ending?) -> Feeling {
+  usual = answer(heard, mood(@closeness))
+  if usual == :promise and ending is some(:farewell(_)) { :sorrow } else { usual }
+}
+
 // `poems` ends with the poem that was heard, and `closeness` is what that poem has brought about.
 fn Exchange.write_back(
   self,
@@ -237,10 +245,11 @@ fn Exchange.write_back(
   }
 
   claim result.keeps(@pattern)
-  claim says(poems, result, answer(heard, mood(@closeness)))
-  claim images_for(poems, answer(heard, mood(@closeness))).is_empty()
-    or not result.subjects().has(:feeling(answer(heard, mood(@closeness))))
+  claim says(poems, result, @answer_to(heard, ending))
+  claim images_for(poems, @answer_to(heard, ending)).is_empty()
+    or not result.subjects().has(:feeling(@answer_to(heard, ending)))
   claim says(poems, result, :parting) == (ending is some(:farewell(_)))
+  claim if ending is some(:farewell(_)) { not says(poems, result, :promise) }
   claim if ending is none and message(poems, result) is :invitation(_, _) { closeness == whole_bow }
   claim if ending is some(:meeting(_))
       and (heard is :invitation(_, _) or message(poems, result) is :invitation(_, _)) {
@@ -248,7 +257,7 @@ fn Exchange.write_back(
   }
 
   var rng = random.stream(@seed, @night())
-  reply = answer(heard, mood(@closeness))
+  reply = @answer_to(heard, ending)
 
   // To accept, they say your own two images back, whatever others mean the same.
   if heard is :invitation(place, hour) and ending is some(:meeting(_)) {

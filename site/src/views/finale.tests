@@ -1,5 +1,6 @@
-import test_tabs { css, open_tab }
+import test_tabs { BrowserTab, css, open_tab }
 import ../playing { open_midway, open_when_asked, send, write }
+import ../rules/phrasebook { all_subjects, phrases_about }
 
 with test_tabs
 
@@ -61,16 +62,26 @@ test "a farewell is flagged before it is left, and puts out the moonbow" {
   expect tab.attribute(css(".band:last-child"), "stroke-dasharray") == "0 16"
 }
 
+// Returns what each line of their last poem says, in plain words or by the gloss of its image.
+fn last_feelings(tab: BrowserTab) -> List<Text> {
+  known = all_subjects().flat_map(subject => phrases_about(subject))
+  gloss = tab.texts(css(".finale > small"))[0]
+  tab.texts(css(".finale .verse p")).filter_map(line => {
+    match (try known.first_where(phrase => phrase.text == line)).subject {
+      :feeling(feeling) => some(Text(feeling.name))
+      :image(image) => some(Text((try gloss.cut_text("{image.name}: ").1).cut(' ').0))
+      :scenery => none
+    }
+  })
+}
+
 test "a farewell answers your doubt with sorrow, and not with a promise" {
-  tab = open_midway(
-    ["bell - longing", "pine - promise"] + List.filled(15, "moth - wonder"),
-    closeness: 10,
-  )
+  (third, said) =
+    each(("fox - -", "sorrow sorrow parting"), ("fox - sorrow", "sorrow parting parting"))
+  history = ["bell - longing", "pine - promise", third] + List.filled(14, "moth - wonder")
+  tab = open_midway(history, closeness: 10)
   send(tab, ["a moth on my sleeve", "the falls talk on in the dark", "my courage falters"])
-  [gloss] = tab.texts(css(".finale > small")) else panic("their poem has no gloss")
-  expect gloss.contains(": sorrow")
-    and gloss.contains(": parting")
-    and not gloss.contains("promise")
+  expect last_feelings(tab).join(" ") == said
   expect tab.has_text(css(".finale"), "The moon has grown too thin")
 }
 
