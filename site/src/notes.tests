@@ -89,6 +89,26 @@ test "once the bow is whole, the caption names the two images that would ask" {
     == ["To ask, put the bell and the pine in one poem, with no plain feeling."]
 }
 
+fn caption(night: Int, closeness: Int) -> Text {
+  tab = open_midway(
+    both_words + List.filled(2 * night - 4, "moth heron sorrow"),
+    closeness: closeness,
+  )
+  tab.texts(css(".next"))[0]
+}
+
+test "the caption stops urging a meeting once the moonbow can't be whole in time" {
+  needs = "To meet by the ninth night, you still need the whole bow."
+  too_late = "The moonbow can't be whole in time for a meeting, but there are still poems to write."
+  warning = "If it goes out, they will stop coming."
+  expect caption(8, 10) == too_late and caption(7, 6) == too_late
+  expect caption(8, 11) == needs and caption(7, 7) == needs
+  expect caption(6, 2) == "{too_late} {warning}" and caption(6, 3) == warning
+  expect caption(7, 3) == "{too_late} {warning}" and caption(7, 4) == too_late
+  expect caption(9, 2) == "This is the last night, and too late for a meeting."
+  expect caption(9, 15) == "To ask, put the bell and the pine in one poem, with no plain feeling."
+}
+
 test "the ninth night is announced as the last, and ends in a farewell" {
   tab = open_midway(List.filled(17, "moth heron sorrow"))
   expect tab.texts(css("h1")) == ["The ninth night"]
