@@ -40,6 +40,21 @@ test "a note blames parting exactly when a promise in answer to their invitation
   expect blamed > 0
 }
 
+test "no meeting follows a caption that called it out of reach" {
+  var given_up = 0
+  for desks in sample_games() {
+    for desk in desks[..desks.size - 1] {
+      caption = next_step(desk.exchange)
+      if caption.contains("can't be whole in time") or caption.contains("too late") {
+        expect desks[desks.size - 1].exchange.ending is some(:farewell(_))
+        given_up += 1
+      }
+    }
+  }
+
+  expect given_up > 0
+}
+
 test "the feeling that a note names is the one that they answer, and say that they heard" {
   for desks in sample_games() {
     for night in 1..desks.size {

@@ -121,8 +121,19 @@ pub fn how_it_landed(exchange: Exchange) -> Text {
   "{attention}, {if landed.is_attentive == (landed.fit.worth > 0) { "and" } else { "but" }} {fit}."
 }
 
-// Says what is still needed before a meeting can be proposed.
+const out_of_reach =
+  "The moonbow can't be whole in time for a meeting, but there are still poems to write."
+
+const going_out = "If it goes out, they will stop coming."
+
+// Says what is still needed before a meeting can be proposed, or that it is too late for one.
 pub fn next_step(exchange: Exchange) -> Text {
+  // Before the ninth night, it gives up exactly when the best replies would fall short.
+  spec best_bow = exchange.closeness + 4 * (9 - exchange.night())
+  claim if exchange.night() < 9 {
+    (result == out_of_reach or result == "{out_of_reach} {going_out}") == (best_bow < 15)
+  }
+
   hour = images_for(exchange.poems, :longing).first()
   place = images_for(exchange.poems, :promise).first()
   is_whole = exchange.closeness == whole_bow
@@ -131,7 +142,7 @@ pub fn next_step(exchange: Exchange) -> Text {
   }
 
   if exchange.night() == nights { return "This is the last night, and too late for a meeting." }
-  if exchange.closeness < first_closeness { return "If it goes out, they will stop coming." }
+  if exchange.closeness < first_closeness { return going_out }
 
   var needs = List<Text>()
   if not is_whole { needs.push("the whole bow") }
