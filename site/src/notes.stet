@@ -142,7 +142,13 @@ pub fn next_step(exchange: Exchange) -> Text {
   }
 
   if exchange.night() == nights { return "This is the last night, and too late for a meeting." }
-  if exchange.closeness < first_closeness { return going_out }
+
+  is_dim = exchange.closeness < first_closeness
+  if exchange.is_out_of_reach() {
+    return if is_dim { "{out_of_reach} {going_out}" } else { out_of_reach }
+  }
+
+  if is_dim { return going_out }
 
   var needs = List<Text>()
   if not is_whole { needs.push("the whole bow") }

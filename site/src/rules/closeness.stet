@@ -8,6 +8,9 @@ must only panic explicitly
 pub const whole_bow = 15
 pub const first_closeness = 4
 
+// This is the most that one reply can add.
+pub const best_gain = 4
+
 pub type Closeness = Int where 0 <= it <= whole_bow
 
 pub type Mood = wary | warm | close

@@ -1,7 +1,7 @@
 // A whole correspondence. The stranger's poems are at even places, and yours are at odd ones.
 import json { Json }
 import random { Rng }
-import ./closeness { Closeness, first_closeness, mood, reception, whole_bow }
+import ./closeness { Closeness, best_gain, first_closeness, mood, reception, whole_bow }
 import ./compose { compose, compose_invitation, word_for }
 import ./glossary { images_for, meaning }
 import ./phrase { Feeling, Image }
@@ -71,6 +71,11 @@ pub fn night_of(place: Int) -> Int { place / 2 + 1 }
 
 pub fn Exchange.night(self) -> Int { night_of(@poems.size - 1) }
 
+// A meeting needs the moonbow to be whole by the last night. Its images aren't counted here.
+pub fn Exchange.is_out_of_reach(self) -> Bool {
+  @closeness + best_gain * (nights - @night()) < whole_bow
+}
+
 pub fn Exchange.latest(self) -> Poem { @poems[@poems.size - 1] }
 
 pub fn Exchange.latest_message(self) -> Message {
@@ -136,6 +141,11 @@ pub fn Exchange.reply(edit self, poem: Poem) {
 
   // No meeting comes from a reply that says parting, plainly or by an image.
   claim if succeeds and says(old @poems, poem, :parting) { @ending is not some(:meeting(_)) }
+
+  // A meeting that is out of reach doesn't come, and never comes back within reach.
+  claim if succeeds and old @is_out_of_reach() {
+    @ending is not some(:meeting(_)) and @is_out_of_reach()
+  }
 
   // If they have asked, a reply that ends on promise says yes, unless it says parting. The only
   // other way to say yes is to ask them back.
