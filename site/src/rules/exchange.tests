@@ -115,6 +115,22 @@ test "a yes has to end on promise or ask them back, and must not say parting" {
   expect ending_when_asked("boat - pine") == Ending.farewell(:chosen)
 }
 
+test "with all ten images taken, their last poem leaves the place and the hour as they were" {
+  history = [
+    "bell - longing", "pine - promise", "boat - promise", "heron - wonder", "lantern - sorrow",
+    "moth - comfort", "bridge - doubt", "plum - apology", "frost - parting", "fox - longing",
+    "- bell pine",
+  ]
+  for seed in 0..40 {
+    var exchange = Exchange { ..midway(history, closeness: whole_bow), seed: u32(seed) }
+    exchange.reply(haiku("- - pine"))
+    expect exchange.ending is some(:meeting(_)) and exchange.latest_says().has(:gladness)
+    expect meaning(exchange.poems, :bell) == Feeling.longing
+    expect meaning(exchange.poems, :pine) == Feeling.promise
+    expect Feeling.all.all(feeling => not images_for(exchange.poems, feeling).is_empty())
+  }
+}
+
 test "a saved invitation of the stranger's can be read only if the bow is whole" {
   asked = midway(["bell - longing", "pine - promise", "- bell pine"], closeness: whole_bow)
   saved = json.encode(asked)
