@@ -173,6 +173,13 @@ pub fn Exchange.reply(edit self, poem: Poem) {
     }
   }
 
+  // Their last poem never changes what the image of the place or the hour means.
+  claim if succeeds and @ending is some(:meeting(meeting)) {
+    every image in [meeting.place, meeting.hour] {
+      meaning(@poems, image) == meaning(@poems[..@poems.size - 1], image)
+    }
+  }
+
   // Each farewell comes exactly when it is due. If several are, the first of these is the one told.
   spec is_goodbye = is_wordless(poem) and says(old @poems, poem, :parting)
   claim if succeeds { (@ending == Ending.farewell(:chosen)) == is_goodbye }
