@@ -42,7 +42,7 @@ These hold for every call that returns:
 - **The stranger reads images by their history, and answers that meaning.** An image means the feeling most lately set beside it in this exchange. Unless your poem is an invitation or a goodbye, they hear the feeling that it ends on, and no other. Their poem says the answer to what was heard, and never in plain words if that answer already has an image.
 - **Each glossary entry points to the poem that established it.** That poem gave the image a meaning that it didn't have just before. No such poem is left out or listed twice, the entries are in order, and an image's latest entry is how it will be read.
 - **The moonbow** starts at 4, and moves by the sums above. A meeting makes it whole.
-- **A meeting** comes in just two ways. Your invitation is accepted exactly when the moonbow is whole. The stranger's is accepted exactly when your reply is an invitation too, or ends on promise and doesn't say parting. No meeting comes from a reply that says parting. They never ask before the moonbow is whole. The place and the hour are those of the latest invitation. They accept yours by saying it back, and their last poem never proposes another place or hour.
+- **A meeting** comes in just two ways. Your invitation is accepted exactly when the moonbow is whole. The stranger's is accepted exactly when your reply is an invitation too, or ends on promise and doesn't say parting. No meeting comes from a reply that says parting. They never ask before the moonbow is whole. The place and the hour are those of the latest invitation. They accept yours by saying it back, and their last poem never proposes another place or hour, or changes what either image means.
 - **A meeting that is out of reach never comes.** Before the ninth night, the caption says that the moonbow can't be whole exactly when the sum above is under 15.
 - **Each of the three farewells** comes exactly when "How to play" says, so an exchange ends by your ninth reply. The stranger's poem says parting if it is a farewell, and never otherwise. A new farewell never says promise, plainly or by an image.
 - Neither a reply nor work on a draft changes an earlier poem.

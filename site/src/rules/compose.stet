@@ -1,6 +1,6 @@
 // How the stranger turns what they mean into a poem, with one phrase to a line.
 import random { Rng }
-import ./glossary { images_for, meaning, pairing_of }
+import ./glossary { gives, images_for, meaning, pairing_of }
 import ./phrase { Feeling, Image, Phrase, Subject, Syllables }
 import ./phrasebook { phrases_about }
 import ./poem { Pattern, Poem }
@@ -8,15 +8,21 @@ import ./reading { images_in, is_wordless, says, sense_of }
 
 must only panic explicitly
 
-// Writes a poem that says `answer`. If there is room, it goes on to say `own`.
+// A meeting's two images are the most that are ever kept, so there is always another to spare.
+pub type Kept = List<Image> where it.size <= 2
+
+// Writes a poem that says `answer`. If there is room, it goes on to say `own`. The images in
+// `kept` are given no feeling.
 pub fn compose(
   poems: [Poem],
   pattern: Pattern,
   answer: Feeling,
   own: Feeling?,
   edit rng: Rng,
+  kept: Kept = [],
 ) -> Poem {
   claim result.keeps(pattern)
+  claim every image in kept { gives(result, image) is none }
   claim says(poems, result, answer)
   claim if own == Feeling.parting { says(poems, result, :parting) }
 
@@ -33,9 +39,9 @@ pub fn compose(
   }
 
   subjects = if word_for(poems, answer, edit rng) is some(word) {
-    with_known_word(poems, word, own, edit rng)
+    with_known_word(poems, word, own, kept, edit rng)
   } else {
-    with_new_word(poems, answer, own, edit rng)
+    with_new_word(poems, answer, own, kept, edit rng)
   }
 
   poem = set_down(poems, pattern, subjects, edit rng)
@@ -74,19 +80,31 @@ pub fn compose(
 }
 
 // An answer that already has an image takes one line, which leaves two for something more.
-fn with_known_word(poems: [Poem], word: Image, own: Feeling?, edit rng: Rng) -> [Subject; 3] {
+fn with_known_word(
+  poems: [Poem],
+  word: Image,
+  own: Feeling?,
+  kept: Kept,
+  edit rng: Rng,
+) -> [Subject; 3] {
   feeling = own else return [opening(poems, [word], edit rng), :scenery, :image(word)]
   if word_for(poems, feeling, edit rng) is some(second) {
     return [opening(poems, [word, second], edit rng), :image(word), :image(second)]
   }
 
-  [:image(word), :image(spare_image(poems, feeling, word, edit rng)), :feeling(feeling)]
+  [:image(word), :image(spare_image(poems, feeling, word, kept, edit rng)), :feeling(feeling)]
 }
 
 // An answer that has no image yet is said plainly beside one. Only a goodbye is squeezed in too.
-fn with_new_word(poems: [Poem], answer: Feeling, own: Feeling?, edit rng: Rng) -> [Subject; 3] {
+fn with_new_word(
+  poems: [Poem],
+  answer: Feeling,
+  own: Feeling?,
+  kept: Kept,
+  edit rng: Rng,
+) -> [Subject; 3] {
   goodbye = word_for(poems, :parting, edit rng)
-  image = spare_image(poems, answer, goodbye, edit rng)
+  image = spare_image(poems, answer, goodbye, kept, edit rng)
   if own != Feeling.parting {
     return [opening(poems, [image], edit rng), :image(image), :feeling(answer)]
   }
@@ -130,10 +148,17 @@ pub fn word_for(poems: [Poem], feeling: Feeling, edit rng: Rng) -> Image? {
 }
 
 // Chooses the image that is to take on a feeling.
-fn spare_image(poems: [Poem], feeling: Feeling, in_use: Image?, edit rng: Rng) -> Image {
-  claim in_use != result
+fn spare_image(
+  poems: [Poem],
+  feeling: Feeling,
+  in_use: Image?,
+  kept: Kept,
+  edit rng: Rng,
+) -> Image {
+  claim in_use != result and not kept.has(result)
 
-  choices = shuffled(Image.all.filter(image => in_use != image), edit rng)
+  others = shuffled(Image.all.filter(image => in_use != image), edit rng)
+  choices = others.filter(image => not kept.has(image))
   choices.min_by(image => reluctance(poems, image, feeling)) else panic("there are ten images")
 }
 

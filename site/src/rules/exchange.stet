@@ -2,8 +2,8 @@
 import json { Json }
 import random { Rng }
 import ./closeness { Closeness, best_gain, first_closeness, mood, reception, whole_bow }
-import ./compose { compose, compose_invitation, word_for }
-import ./glossary { images_for, meaning }
+import ./compose { Kept, compose, compose_invitation, word_for }
+import ./glossary { gives, images_for, meaning }
 import ./phrase { Feeling, Image }
 import ./poem { Pattern, Poem }
 import ./reading { Message, ends_on, is_wordless, message, says }
@@ -273,6 +273,10 @@ fn Exchange.write_back(
     message(poems, result) == heard
   }
 
+  claim if ending is some(:meeting(meeting)) {
+    gives(result, meeting.place) is none and gives(result, meeting.hour) is none
+  }
+
   var rng = random.stream(@seed, @night())
   reply = @answer_to(heard, ending)
 
@@ -291,7 +295,8 @@ fn Exchange.write_back(
     none => @confidence(poems, reply, closeness)
   }
 
-  compose(poems, @pattern, reply, own, edit rng)
+  kept: Kept = if ending is some(:meeting(meeting)) { [meeting.place, meeting.hour] } else { [] }
+  compose(poems, @pattern, reply, own, edit rng, kept: kept)
 }
 
 // Returns none while the glossary lacks an image for the answer, for promise or for longing.
