@@ -88,6 +88,14 @@ test "an old meeting that came from parting, and an old farewell that promises, 
   expect tab.texts(css(".footnote")) == [footnote] and tab.has_text(css(".afterword"), outcome)
 }
 
+test "an old book whose place or hour was turned names the poem that proposed them" with test_tabs {
+  (number, poem) = each((3, 3), (4, 11))
+  tab = open_old_book(number)
+  tab.click("Glossary")
+  tab.click("Previous page")
+  expect tab.has_text(css(".afterword"), "But in poem {poem} the bell was longing and the pine was")
+}
+
 test "a damaged exchange on the desk doesn't empty the shelf" with test_tabs {
   var pieces = saved_pieces()
   pieces[3] = pieces[3].replace(`"haiku"`, `"whisper"`)

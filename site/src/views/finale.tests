@@ -38,6 +38,28 @@ test "the stranger's invitation can be accepted as the hint says" {
   expect tab.has_text(css(".finale"), "They never asked")
 }
 
+test "if your yes turns an image, the last screen, the book and the download name the invitation" {
+  ending = "They never asked, not in words. But in poem 3 the bell was longing and the pine was a promise, so as the night bell fades, you go up to the bent pine."
+  tab = open_when_asked()
+  send(tab, ["the water goes on", "a bell across the valley", "I will not vanish"])
+  expect tab.texts(css(".finale > p"))[0] == ending
+
+  tab.click("Open the book")
+  tab.click("Glossary")
+  expect tab.has_text(css(".definition", showing: "bell"), "promise, from poem 4")
+  tab.click("Previous page")
+  expect tab.texts(css(".afterword p"))[0] == ending
+  tab.click("Download")
+  expect tab.downloads()[0].text().contains("<p>{ending}</p>")
+}
+
+test "if your yes turns neither image, the ending names no poem" {
+  tab = open_when_asked()
+  send(tab, ["colors in the spray", "the falls talk on in the dark", "the pine leans closer"])
+  expect tab.texts(css(".finale > p"))[0]
+    == "They never asked, not in words. But the bell was longing and the pine was a promise, so as the night bell fades, you go up to the bent pine."
+}
+
 test "a reply that says parting isn't a yes, though it ends on promise" {
   tab = open_when_asked()
   write(tab, ["a moth on my sleeve", "it is time I said goodbye", "wind high in the pine"])
