@@ -1,6 +1,7 @@
 import ./rules/games { sample_games }
-import ./rules/glossary { entries }
-import ./rules/phrase { Image }
+import ./rules/glossary { entries, images_for }
+import ./rules/phrase { Feeling, Image }
+import ./rules/samples { poem_on }
 
 // Returns what follows `start` in a text, up to the next `end`.
 fn part(text: Str, start: Str, end: Str) -> Text? { (try text.cut_text(start).1).cut_text(end).0 }
@@ -25,4 +26,34 @@ test "each link in a downloaded glossary leads to the poem that established its 
       }
     }
   }
+}
+
+test "whatever a yes turns, the ending agrees with the glossary, or names the poem that asked" {
+  asked = sample_games()
+    .flat_map(desks => desks[..desks.size - 1])
+    .filter(desk => desk.exchange.latest_message() is :invitation(_, _))
+  var seen = Set<(Bool, Bool)>()
+  for desk in asked {
+    for image in Image.all {
+      for feeling in [Feeling.promise, :longing, :doubt] {
+        for last in images_for(desk.exchange.poems, :promise) {
+          var exchange = copy desk.exchange
+          exchange.reply(
+            poem_on([:image(image), :feeling(feeling), :image(last)], exchange.pattern)
+          )
+          some(:meeting(meeting)) = exchange.ending else continue
+          book = printed_book(exchange).text()
+          has_hour = book.contains("<dt>{meeting.hour.name}</dt><dd><i>longing</i>")
+          has_place = book.contains("<dt>{meeting.place.name}</dt><dd><i>promise</i>")
+          when = if has_hour and has_place { "" } else { " in poem {desk.exchange.poems.size}" }
+          expect book.contains(
+            "But{when} the {meeting.hour.name} was longing and the {meeting.place.name} was a promise"
+          )
+          seen.add((has_hour, has_place))
+        }
+      }
+    }
+  }
+
+  expect seen.keys().sorted() == [(false, true), (true, false), (true, true)]
 }
