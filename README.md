@@ -13,7 +13,6 @@ It is a page of HTML and SVG, written in Stet. Stet's pages are experimental, an
 
 SPEC.md doesn't settle these. Each says what the page does today.
 
-- **Should a meeting's two images keep their meanings?** Your yes can turn one. So can the stranger's last poem, if all ten images have meanings. The ending then tells of a promise that the glossary lists as former.
 - **Should the shelf be open during an exchange?** It is only on the first screen, so to reread a book you have to finish or give up. No book can be removed.
 
 ## How to play
@@ -25,6 +24,7 @@ Choose a pattern and lift the stone. Pick phrases from the tray until each line 
 - **Their answer.** The stranger answers the feeling that your poem ends on, more warmly as the moonbow grows. If that answer already has an image, they use the image alone, and may add something of their own. In a farewell, an answer that would have been promise is sorrow.
 - **The moonbow** starts at 4 of 15. Echoing or turning an image adds 1, and ignoring them all costs 1. Giving what they hope for (see Hint) adds 2, or 3 with no plain feeling. A feeling that stings, such as gladness at their sorrow, costs 2, unless the poem also gives what they hope for. Parting always stings, and nothing makes up for it.
 - **A meeting.** A poem with no plain feeling, whose images mean longing and promise, is an invitation. It is accepted if the moonbow is whole. If you hold back, the stranger may ask, and a reply that ends on promise says yes, as does an invitation of your own. A reply that says parting, plainly or by an image, is never a yes. If it has a plain feeling, it is otherwise read as any other poem.
+- **The place and the hour.** Your yes may turn the image of either, and the meeting is still where and when it was proposed. If either image ends with another meaning, the ending names the poem that proposed them, which is the latest if they asked more than once. That goes for books already shelved too.
 - **Out of reach.** A meeting is out of reach when the moonbow, plus 4 for each reply still to be left before the ninth, is under 15. Before the ninth night, the caption then says so and lists no needs, and below 4 it still warns that the moonbow may go out. Only the moonbow is counted, so the caption may go on listing needs when there is no time left to make the images too.
 - **A farewell** comes if a poem with no plain feeling has an image that means parting, if the moonbow goes out, or if your ninth reply brings no meeting. If several apply, the first of those is the one told. Such a goodbye is a farewell even if it also ends on promise.
 
@@ -43,6 +43,7 @@ These hold for every call that returns:
 - **Each glossary entry points to the poem that established it.** That poem gave the image a meaning that it didn't have just before. No such poem is left out or listed twice, the entries are in order, and an image's latest entry is how it will be read.
 - **The moonbow** starts at 4, and moves by the sums above. A meeting makes it whole.
 - **A meeting** comes in just two ways. Your invitation is accepted exactly when the moonbow is whole. The stranger's is accepted exactly when your reply is an invitation too, or ends on promise and doesn't say parting. No meeting comes from a reply that says parting. They never ask before the moonbow is whole. The place and the hour are those of the latest invitation. They accept yours by saying it back, and their last poem never proposes another place or hour, or changes what either image means.
+- **An ending names a poem** exactly when the image of the place or the hour has another meaning by the end. That poem proposed them, and in it they meant promise and longing. This leaves out a save that was edited to have a meeting that no poem proposed.
 - **A meeting that is out of reach never comes.** Before the ninth night, the caption says that the moonbow can't be whole exactly when the sum above is under 15.
 - **Each of the three farewells** comes exactly when "How to play" says, so an exchange ends by your ninth reply. The stranger's poem says parting if it is a farewell, and never otherwise. A new farewell never says promise, plainly or by an image.
 - Neither a reply nor work on a draft changes an earlier poem.
@@ -52,7 +53,7 @@ These hold for every call that returns:
 
 They take four tables as they are: where each mood begins, which answer goes with which feeling and mood, what the stranger hopes for, and what stings. Tests cover those. Of the answers, it's proved only that none is parting, that sorrow and apology are comforted, that a wary stranger never answers with longing or promise, and that an invitation gets a promise only from one who is close.
 
-Outside rules/, the only claims are about the book's list of glossary entries, and when the caption gives up on a meeting. No claim says which rule a button calls, or what a view draws.
+Outside rules/, the only claims are about the book's list of glossary entries, when the caption gives up on a meeting, and which poem an ending names. That it names the latest of several invitations, and the sentence around the number, are only tested. No claim says which rule a button calls, or what a view draws.
 
 ### Checked at run time
 

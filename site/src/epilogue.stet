@@ -1,22 +1,60 @@
 // How each exchange ends, in prose.
-import ./rules/exchange { Ending, Farewell, Meeting }
-import ./rules/phrase { Image }
+import ./rules/exchange { Ending, Exchange, Farewell, Meeting }
+import ./rules/glossary { meaning }
+import ./rules/phrase { Feeling, Image }
+import ./rules/poem { Poem }
+import ./rules/reading { message }
 import ./rules/stranger { Stranger }
 
 pub fn ending_title(ending: Ending) -> Str {
   if ending is :meeting(_) { "A meeting" } else { "A farewell" }
 }
 
-pub fn epilogue(stranger: Stranger, ending: Ending) -> List<Text> {
+pub fn epilogue(exchange: Exchange, ending: Ending) -> List<Text> {
+  stranger = exchange.stranger
   match ending {
-    :meeting(meeting) => [rendezvous(meeting), Text(in_person(stranger))]
+    :meeting(meeting) => [rendezvous(exchange.poems, meeting), Text(in_person(stranger))]
     :farewell(farewell) => [Text(leaving(farewell)), Text(glimpse(stranger))]
   }
 }
 
-fn rendezvous(meeting: Meeting) -> Text {
+fn rendezvous(poems: [Poem], meeting: Meeting) -> Text {
   asking = if meeting.proposer == :you { "You never asked" } else { "They never asked" }
-  "{asking}, not in words. But the {meeting.hour.name} was longing and the {meeting.place.name} was a promise, so {hour(meeting.hour)}, you go {place(meeting.place)}."
+  when = if poem_to_cite(poems, meeting) is some(at) { "in poem {at + 1} " } else { "" }
+  "{asking}, not in words. But {when}the {meeting.hour.name} was longing and the {meeting.place.name} was a promise, so {hour(meeting.hour)}, you go {place(meeting.place)}."
+}
+
+// Returns where the meeting was proposed, if either of its images has another meaning by the end.
+fn poem_to_cite(poems: [Poem], meeting: Meeting) -> Size? {
+  // What the ending says of its images is true in the poem that it names, or else in the glossary.
+  claim if result is some(at) {
+    at < poems.size - 1
+      and proposes(poems, at, meeting)
+      and keeps_meanings(poems[..at + 1], meeting)
+  }
+
+  // Only a save that was edited by hand has a meeting that no poem proposed.
+  claim if (any at in 0..poems.size - 1 { proposes(poems, at, meeting) }) {
+    (result is none) == keeps_meanings(poems, meeting)
+  }
+
+  if keeps_meanings(poems, meeting) { return none }
+
+  // The latest invitation is the one that was accepted. Their last poem can only say it back.
+  for at in reverse 0..poems.size - 1 {
+    if proposes(poems, at, meeting) { return at }
+  }
+
+  none
+}
+
+fn proposes(poems: [Poem], at: Int, meeting: Meeting) -> Bool {
+  message(poems[..at], poems[at]) == :invitation(meeting.place, meeting.hour)
+}
+
+fn keeps_meanings(poems: [Poem], meeting: Meeting) -> Bool {
+  meaning(poems, meeting.hour) == Feeling.longing
+    and meaning(poems, meeting.place) == Feeling.promise
 }
 
 table hour(image: Image) -> Str {

@@ -44,7 +44,7 @@ fn poem_page(exchange: Exchange, place: Int) -> Html {
 fn afterword(exchange: Exchange) -> Html {
   ending = exchange.ending else return ""
   var paragraphs = List<Html>()
-  for paragraph in epilogue(exchange.stranger, ending) { paragraphs.push("<p>{paragraph}</p>") }
+  for paragraph in epilogue(exchange, ending) { paragraphs.push("<p>{paragraph}</p>") }
   "<section><h2>{ending_title(ending)}</h2>{paragraphs}</section>"
 }
 

@@ -89,7 +89,7 @@ view NightSpread(reading: Reading) {
     } else if exchange.ending is some(ending) {
       <div class="page afterword">
         <h2>{ending_title(ending)}</h2>
-        for paragraph in epilogue(exchange.stranger, ending) { <p>{paragraph}</p> }
+        for paragraph in epilogue(exchange, ending) { <p>{paragraph}</p> }
       </div>
     } else {
       <div class="page"><p class="blank">"This page is waiting for your reply."</p></div>

@@ -11,7 +11,7 @@ pub view Finale(exchange: Exchange, ending: Ending) {
     <h1 id="heading" tabindex="-1">{ending_title(ending)}</h1>
     <TheirSlip exchange={exchange}/>
     <small>{footnote(exchange.poems, exchange.poems.size - 1)}</small>
-    for paragraph in epilogue(exchange.stranger, ending) { <p>{paragraph}</p> }
+    for paragraph in epilogue(exchange, ending) { <p>{paragraph}</p> }
     <footer>
       <button class="primary" on.click={reader.open(exchange)}>"Open the book"</button>
       <button on.click={walk.go_home(exchange.seed)}>"Shelve it and walk home"</button>

@@ -53,6 +53,13 @@ test "if your yes turns an image, the last screen, the book and the download nam
   expect tab.downloads()[0].text().contains("<p>{ending}</p>")
 }
 
+test "if they asked twice, the ending names the invitation that you accepted" {
+  history = ["bell - longing", "pine - promise", "- bell pine", "- bell -", "- bell pine"]
+  tab = open_midway(history, closeness: 15)
+  send(tab, ["the water goes on", "a bell across the valley", "I will not vanish"])
+  expect tab.has_text(css(".finale"), "But in poem 5 the bell was longing")
+}
+
 test "if your yes turns neither image, the ending names no poem" {
   tab = open_when_asked()
   send(tab, ["colors in the spray", "the falls talk on in the dark", "the pine leans closer"])
