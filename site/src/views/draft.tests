@@ -1,4 +1,4 @@
-import test_tabs { css, open_tab }
+import test_tabs { css, open_tab, wait }
 import ../playing { draft_lines, open_midway, send, write }
 
 with test_tabs
@@ -36,6 +36,16 @@ test "a phrase goes on the line that you choose, and can be taken back" {
   write(tab, ["again"])
   expect draft_lines(tab) == ["a bell", "", "in the spray again"]
   tab.click("Clear")
+  expect draft_lines(tab) == ["", "", ""]
+}
+
+test "a double click takes back only the phrase that it was aimed at" {
+  tab = open_midway(["moth heron sorrow"])
+  write(tab, ["a fox", "a moth"])
+  tab.double_click("Take back “a fox”")
+  expect draft_lines(tab) == ["a moth", "", ""]
+  wait(1s)
+  tab.click("Take back “a moth”")
   expect draft_lines(tab) == ["", "", ""]
 }
 
