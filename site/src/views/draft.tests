@@ -1,4 +1,4 @@
-import test_tabs { css, open_tab, wait }
+import test_tabs { BrowserTab, css, open_tab, wait }
 import ../playing { draft_lines, open_midway, send, write }
 
 with test_tabs
@@ -47,6 +47,46 @@ test "a double click takes back only the phrase that it was aimed at" {
   wait(1s)
   tab.click("Take back “a moth”")
   expect draft_lines(tab) == ["", "", ""]
+}
+
+// Whichever of these goes, a wider, a narrower or the same phrase slides into its place, or none.
+const crowded_line: [Str] = ["gray heron", "and", "and", "a fox"]
+
+fn open_crowded_line() -> BrowserTab {
+  tab = open_midway(["moth heron sorrow"])
+  tab.set_reduced_motion(true)
+  tab.click("Line 2: 0 of 7 syllables")
+  write(tab, crowded_line)
+  tab
+}
+
+fn placed(at: Int) -> Text { css(".placed:nth-child({at + 1})") }
+
+test "a double click on any phrase of a line leaves all the others" {
+  set_time_limit(120s)
+  at = each(0..crowded_line.size)
+  tab = open_crowded_line()
+  tab.double_click(placed(at))
+  expect draft_lines(tab) == ["", (crowded_line[..at] + crowded_line[at + 1..]).join(" "), ""]
+}
+
+test "two separate presses take back two, by mouse, finger or keyboard" {
+  set_time_limit(120s)
+  way = each("mouse", "finger", "enter", "space")
+  tab = open_crowded_line()
+  tab.focus(placed(0))
+  for _ in 0..2 {
+    match way {
+      "mouse" => tab.click(placed(0))
+      "finger" => {
+        tab.tap(placed(0))
+        wait(1s)
+      }
+      else => tab.press(way)
+    }
+  }
+
+  expect draft_lines(tab) == ["", "and a fox", ""]
 }
 
 test "the tray says why nothing can be added" {
