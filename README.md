@@ -17,7 +17,7 @@ SPEC.md doesn't settle these. Each says what the page does today.
 
 ## How to play
 
-Choose a pattern and lift the stone. Pick phrases from the tray until each line has its syllables, and press a phrase in your poem to take it back. The notes under your poem say how it will be read.
+Choose a pattern and lift the stone. Pick phrases from the tray until each line has its syllables, and press a phrase in your poem to take it back. A double click takes back only the one that it was aimed at. The notes under your poem say how it will be read.
 
 - **Meanings.** A plain feeling settles on the nearest image before it, or else on the first one after it. The image keeps that meaning until either of you sets another feeling beside it. A reply may say only one feeling plainly.
 - **Their images.** Echo one by using it, turn it by giving it a new feeling, or ignore it.

@@ -29,13 +29,22 @@ view DraftLine(desk: Desk, line: LineNumber) {
   live beats = desk.exchange.pattern.beats[line]
   live used = @beats - desk.room(line)
   live is_current = desk.line == line and not desk.is_finished()
+  var last_taken: Int? = none
+
+  // The rest of a double click would take whichever phrase has slid under the pointer. A browser
+  // also counts quick taps on two neighbors as a double, though each of those was aimed.
+  fn take_back(at: Int, press: PointerEvent) {
+    if press.click_count > 1 and (not press.touch or @last_taken == at) { return }
+    @last_taken = at
+    walk.take_back(line, at)
+  }
 
   <div class="line" class.current={@is_current}>
     for at, phrase in desk.draft.lines[line] key at {
       <button
         class="plain placed"
         aria-label="Take back “{phrase.text}”"
-        on.click={walk.take_back(line, at)}
+        on.click={take_back(at, event)}
       >
         <Words phrase={phrase}/>
       </button>
