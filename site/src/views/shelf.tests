@@ -1,5 +1,8 @@
-import test_tabs { BrowserTab, css }
-import ../playing { open_midway, send }
+import json
+import test_tabs { BrowserTab, css, open_tab }
+import ../playing { draft_lines, open_midway, send, write }
+import ../rules/games { play }
+import ../rules/keepsakes { Keepsakes }
 
 with test_tabs
 
@@ -54,4 +57,74 @@ test "the downloaded book has the poems, the ending, and a glossary that links t
   expect book.contains(
     `<dt>pine</dt><dd><i>promise</i>, from <a href="#poem-3">poem 3</a></dd><dd>once <i>doubt</i>, from <a href="#poem-2">poem 2</a></dd>`
   )
+}
+
+const old_shelf: Str = embed "../old_shelf.json"
+
+// Opens the third night, with nothing drafted. The oldest book is a meeting, and the rest aren't.
+fn open_with_books(count: Int) -> BrowserTab {
+  books = Keepsakes.from_saved(old_shelf).shelf
+  var desk = play(:nurse, :haiku, 4, 4)[2]
+  desk.clear()
+  shelf = List.filled_by(count, at => books[min(at, 1)])
+  tab = open_tab("/")
+  tab.store(:unsent, "waterfall", json.encode(Keepsakes { desk, shelf }))
+  tab.reload()
+  tab
+}
+
+test "a night offers the shelf whenever it has a book" {
+  for count in 0..3 {
+    tab = open_with_books(count)
+    expect tab.is_visible("The third night") and tab.is_visible("Your shelf") == (count > 0)
+  }
+}
+
+test "a shelved book can be read and downloaded during a night, which is left as it was" {
+  tab = open_with_books(2)
+  tab.click("Hint")
+  write(tab, ["a fox stops to drink"])
+  (screen, saved) = (tab.screen(), tab.stored(:unsent, "waterfall"))
+
+  tab.click("Your shelf")
+  expect tab.texts(css(".shelf small")) == ["A farewell, in 19 poems", "A meeting, in 5 poems"]
+  tab.click(css(".shelf li:last-child button"))
+  tab.click("Glossary")
+  tab.click("poem 4")
+  expect tab.texts(css(".marked .verse p"))[1] == "it is time I said goodbye"
+  tab.click("Download")
+  expect tab.downloads().map(file => file.name) == ["the-bell-and-the-pine.html"]
+  tab.click("Close")
+  tab.click("Back to your poem")
+
+  expect draft_lines(tab) == ["a fox stops to drink", "", ""]
+  expect tab.screen() == screen and tab.stored(:unsent, "waterfall") == saved
+}
+
+test "the keyboard goes to the shelf and into a book, and comes back to where it was" {
+  tab = open_with_books(2)
+  tab.focus("The book so far")
+  for key in ["tab", "enter", "tab", "tab", "enter"] { tab.press(key) }
+  expect tab.texts(css(".label h2")) == ["The Bell and the Pine"]
+  tab.press("escape")
+  expect tab.count(css(".book")) == 0 and tab.is_focused(css(".shelf li:last-child button"))
+  tab.press("escape")
+  expect tab.count(css(".shelf")) == 0 and tab.is_focused("Your shelf")
+}
+
+fn is_on_phone(tab: BrowserTab, target: Str) -> Bool {
+  box = tab.bounding_box(target)
+  box.x >= 0.0 and box.y >= 0.0 and box.x + box.width <= 390.0 and box.y + box.height <= 700.0
+}
+
+test "on a phone, the oldest book and the way back are in sight, however long the shelf is" {
+  set_time_limit(120s)
+  tab = open_with_books(each(2, 30))
+  tab.set_reduced_motion(true)
+  tab.resize(390, 700)
+  expect not tab.overflows_horizontally(css("html"))
+  tab.click("Your shelf")
+  tab.scroll_by(css("dialog"), 0.0, 5000.0)
+  expect is_on_phone(tab, css("dialog")) and not tab.overflows_horizontally(css("dialog"))
+  expect is_on_phone(tab, css(".shelf li:last-child")) and is_on_phone(tab, "Back to your poem")
 }
