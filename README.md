@@ -13,7 +13,6 @@ It is a page of HTML and SVG, written in Stet. Stet's pages are experimental, an
 
 SPEC.md doesn't settle these. Each says what the page does today.
 
-- **Should the shelf be open during an exchange?** It is only on the first screen, so to reread a book you have to finish or give up. No book can be removed.
 
 ## How to play
 
@@ -28,7 +27,7 @@ Choose a pattern and lift the stone. Pick phrases from the tray until each line 
 - **Out of reach.** A meeting is out of reach when the moonbow, plus 4 for each reply still to be left before the ninth, is under 15. Before the ninth night, the caption then says so and lists no needs, and below 4 it still warns that the moonbow may go out. Only the moonbow is counted, so the caption may go on listing needs when there is no time left to make the images too.
 - **A farewell** comes if a poem with no plain feeling has an image that means parting, if the moonbow goes out, or if your ninth reply brings no meeting. If several apply, the first of those is the one told. Such a goodbye is a farewell even if it also ends on promise.
 
-The exchange, your draft and your shelf of books are kept in this browser, even if it is killed. There is room for about 600 books, and the page says if a save fails. A save from an earlier version is copied at the first change, and the original still takes up its room. Any book can be downloaded as one HTML file. There are three strangers, and each book that you shelve brings the next.
+The exchange, your draft and your shelf of books are kept in this browser, even if it is killed. There is room for about 600 books, and the page says if a save fails. A save from an earlier version is copied at the first change, and the original still takes up its room. Any book can be downloaded as one HTML file. The shelf is on the first screen, and whenever it has a book, each night offers "Your shelf", which leaves the night and your draft as they are. There are three strangers, and each book that you shelve brings the next.
 
 ## The rules that it keeps
 

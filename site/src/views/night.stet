@@ -8,11 +8,13 @@ import ../rules/reading { images_in }
 import ../walk
 import ./draft { Draft }
 import ./letter { Letter }
+import ./shelf { ShelfDialog }
 import ./tray { Tray }
 
 pub view Night(desk: Desk) {
   live exchange = desk.exchange
   var subject = Subject.image(images_in(desk.exchange.latest()).first() else :heron)
+  var shows_shelf = false
 
   <div class="evening">
     <header>
@@ -20,10 +22,15 @@ pub view Night(desk: Desk) {
         <h1 id="heading" tabindex="-1">{night_title(@exchange.night())}</h1>
         <p>{traces(@exchange.stranger)[@exchange.night() - 1]}</p>
       </hgroup>
-      <button on.click={reader.open(@exchange, spread: glossary_spread(@exchange))}>
-        <Icon name={icons.book_open}/>
-        "The book so far"
-      </button>
+      <div class="row">
+        <button on.click={reader.open(@exchange, spread: glossary_spread(@exchange))}>
+          <Icon name={icons.book_open}/>
+          "The book so far"
+        </button>
+        if not walk.shelf.is_empty() {
+          <button on.click={@shows_shelf = true}><Icon name={icons.library}/>"Your shelf"</button>
+        }
+      </div>
     </header>
     <div class="papers">
       <Letter desk={desk} on.pick={@subject = :image(value)}/>
@@ -36,5 +43,6 @@ pub view Night(desk: Desk) {
         "Leave it under the stone"
       </button>
     </footer>
+    if @shows_shelf { <ShelfDialog books={walk.shelf} on.close={@shows_shelf = false}/> }
   </div>
 }

@@ -11,7 +11,7 @@ ul {
 
 li { display: grid; margin: 0 }
 
-button {
+li button {
   display: grid;
   gap: 0;
   padding: 0.5rem 0.6rem 0.5rem 1.4rem;
@@ -21,5 +21,11 @@ button {
   cursor: pointer;
 }
 
-button:hover { background-color: #2a4380 }
+li button:hover { background-color: #2a4380 }
 small { font-style: italic; color: var(--dim) }
+
+.bookcase { width: min(42rem, 100vw - 1rem); max-width: none; padding: 0 1.2rem 1.2rem; scroll-padding-top: 4.5rem }
+
+/* However long the shelf is, the way back stays in sight. */
+nav { position: sticky; top: 0; margin: 0; padding-block: 1rem 0.8rem; background: var(--popover) }
+nav button { font-weight: 400 }

@@ -1,4 +1,5 @@
 // The books of the exchanges that have ended, the latest first.
+import widgets/dialog
 import ../binding { book_title }
 import ../epilogue { ending_title }
 import ../reader
@@ -19,4 +20,14 @@ pub view Shelf(books: List<Exchange>) {
       }
     </ul>
   </section>
+}
+
+// The shelf is drawn over the night, which stays as it is, and a book opens over them both.
+pub view ShelfDialog(books: List<Exchange>, on.close) {
+  <dialog.Dialog class="bookcase" aria-label="The shelf" on.close={on.close()}>
+    <nav aria-label="Shelf">
+      <button on.click={on.close()}>"Back to your poem"</button>
+    </nav>
+    <Shelf books={books}/>
+  </dialog.Dialog>
 }
