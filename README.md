@@ -43,7 +43,7 @@ These hold for every call that returns:
 - **The moonbow** starts at 4, and moves by the sums above. A meeting makes it whole.
 - **A meeting** comes in just two ways. Your invitation is accepted exactly when the moonbow is whole. The stranger's is accepted exactly when your reply is an invitation too, or ends on promise and doesn't say parting. No meeting comes from a reply that says parting. They never ask before the moonbow is whole. The place and the hour are those of the latest invitation. They accept yours by saying it back, and their last poem never proposes another place or hour, or changes what either image means.
 - **An ending names a poem** exactly when the image of the place or the hour has another meaning by the end. That poem proposed them, and in it they meant promise and longing. This leaves out a save that was edited to have a meeting that no poem proposed.
-- **A meeting that is out of reach never comes.** Before the ninth night, the caption says that the moonbow can't be whole exactly when the sum above is under 15.
+- **A meeting that is out of reach never comes.** Before the ninth night, the caption says that the moonbow can't be whole exactly when the sum above is under 15. On the ninth, it says "too late" only if the whole bow or one of the two images is lacking, and no reply brings a meeting without them.
 - **Each of the three farewells** comes exactly when "How to play" says, so an exchange ends by your ninth reply. The stranger's poem says parting if it is a farewell, and never otherwise. A new farewell never says promise, plainly or by an image.
 - Neither a reply nor work on a draft changes an earlier poem.
 - No index or sum goes out of range in rules/ or notes.stet, whatever exchange was loaded. Counters are left to a check at run time.

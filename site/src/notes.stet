@@ -124,6 +124,7 @@ pub fn how_it_landed(exchange: Exchange) -> Text {
 const out_of_reach =
   "The moonbow can't be whole in time for a meeting, but there are still poems to write."
 
+const too_late = "This is the last night, and too late for a meeting."
 const going_out = "If it goes out, they will stop coming."
 
 // Says what is still needed before a meeting can be proposed, or that it is too late for one.
@@ -134,6 +135,14 @@ pub fn next_step(exchange: Exchange) -> Text {
     (result == out_of_reach or result == "{out_of_reach} {going_out}") == (best_bow < 15)
   }
 
+  // On the ninth, it gives up only if the whole bow or one of the two images is lacking.
+  claim if result == too_late {
+    exchange.night() == 9
+      and (exchange.closeness < 15
+        or images_for(exchange.poems, :longing).is_empty()
+        or images_for(exchange.poems, :promise).is_empty())
+  }
+
   hour = images_for(exchange.poems, :longing).first()
   place = images_for(exchange.poems, :promise).first()
   is_whole = exchange.closeness == whole_bow
@@ -141,7 +150,7 @@ pub fn next_step(exchange: Exchange) -> Text {
     return "To ask, put the {longed.name} and the {promised.name} in one poem, with no plain feeling."
   }
 
-  if exchange.night() == nights { return "This is the last night, and too late for a meeting." }
+  if exchange.night() == nights { return too_late }
 
   is_dim = exchange.closeness < first_closeness
   if exchange.is_out_of_reach() {

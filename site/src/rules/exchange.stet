@@ -81,6 +81,11 @@ pub fn Exchange.latest(self) -> Poem { @poems[@poems.size - 1] }
 pub fn Exchange.latest_message(self) -> Message {
   claim result == message(@poems[..@poems.size - 1], @poems[@poems.size - 1])
 
+  // An invitation turns nothing, so its images still mean what they did.
+  claim if result is :invitation(place, hour) {
+    meaning(@poems, place) == Feeling.promise and meaning(@poems, hour) == Feeling.longing
+  }
+
   message(@poems[..@poems.size - 1], @latest())
 }
 
@@ -141,6 +146,13 @@ pub fn Exchange.reply(edit self, poem: Poem) {
 
   // No meeting comes from a reply that says parting, plainly or by an image.
   claim if succeeds and says(old @poems, poem, :parting) { @ending is not some(:meeting(_)) }
+
+  // A meeting needs the whole bow and both images to be there before the reply.
+  claim if succeeds and @ending is some(:meeting(_)) {
+    old @closeness == whole_bow
+      and not images_for(old @poems, :longing).is_empty()
+      and not images_for(old @poems, :promise).is_empty()
+  }
 
   // A meeting that is out of reach doesn't come, and never comes back within reach.
   claim if succeeds and old @is_out_of_reach() {
@@ -212,6 +224,11 @@ pub fn Exchange.reply(edit self, poem: Poem) {
   heard = message(@poems, poem)
   closeness = reception(@poems, poem).move(@closeness)
   ending = @ending_after(poem, heard, closeness)
+  prove if ending is some(:meeting(meeting)) {
+    images_for(@poems, :promise).has(meeting.place)
+      and images_for(@poems, :longing).has(meeting.hour)
+  }
+
   answered = @answer_to(heard, ending)
   var poems = @poems + [poem]
   theirs = @write_back(poems, heard, closeness, ending)

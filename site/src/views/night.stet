@@ -43,6 +43,8 @@ pub view Night(desk: Desk) {
         "Leave it under the stone"
       </button>
     </footer>
-    if @shows_shelf { <ShelfDialog books={walk.shelf} on.close={@shows_shelf = false}/> }
+    if @shows_shelf {
+      <ShelfDialog books={walk.shelf} on.close={@shows_shelf = false}/>
+    }
   </div>
 }
