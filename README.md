@@ -9,11 +9,6 @@ It is a page of HTML and SVG, written in Stet. Stet's pages are experimental, an
     stet prove
     stet release        # writes the site to site/dist
 
-## Open questions
-
-SPEC.md doesn't settle these. Each says what the page does today.
-
-
 ## How to play
 
 Choose a pattern and lift the stone. Pick phrases from the tray until each line has its syllables, and press a phrase in your poem to take it back. A double click takes back only the one that it was aimed at. The notes under your poem say how it will be read.
@@ -30,6 +25,16 @@ Choose a pattern and lift the stone. Pick phrases from the tray until each line 
 The exchange, your draft and your shelf of books are kept in this browser, even if it is killed. There is room for about 600 books, and the page says if a save fails. A save from an earlier version is copied at the first change, and the original still takes up its room. Any book can be downloaded as one HTML file. The shelf is on the first screen, and whenever it has a book, each night offers "Your shelf", which leaves the night and your draft as they are. There are three strangers, and each book that you shelve brings the next.
 
 ## The rules that it keeps
+
+### Settled
+
+These are meant to be as they are:
+
+- No book can be removed.
+- A save isn't refused because a phrase's words differ from today's.
+- A wordless reply that says parting is a goodbye, even if it ends on promise.
+- Farewells keep their order, and giving what was hoped for forgives every sting but parting.
+- A save that loaded before still loads, with the same poems, glossary and outcome, even if today's rules wouldn't end it that way. So rules about endings are claims on `Exchange.reply`, and not on the saved type.
 
 ### Proved
 
@@ -52,7 +57,7 @@ These hold for every call that returns:
 
 They take four tables as they are: where each mood begins, which answer goes with which feeling and mood, what the stranger hopes for, and what stings. Tests cover those. Of the answers, it's proved only that none is parting, that sorrow and apology are comforted, that a wary stranger never answers with longing or promise, and that an invitation gets a promise only from one who is close.
 
-Outside rules/, the only claims are about the book's list of glossary entries, when the caption gives up on a meeting, and which poem an ending names. That it names the latest of several invitations, and the sentence around the number, are only tested. No claim says which rule a button calls, or what a view draws.
+Outside rules/, the only claims are about the book's list of glossary entries, when the caption gives up on a meeting, and which poem an ending names. The sentences' wording is only tested, and so is naming the latest of several invitations. No claim says which rule a button calls, or what a view draws.
 
 ### Checked at run time
 
@@ -66,7 +71,9 @@ The check reads the stranger's last poem, so a change to how poems are read is a
 
 - The stored counts match the words, by a separate count of their spelling, and there is always a phrase and an image for the stranger to use.
 - Which images the stranger picks, what they add of their own, the night on which they ask, and that a thoughtful player reaches a meeting.
-- All that the page shows, including the notes, the book, its links and the download. The page tests play a whole game, share a draft between two tabs, load damaged and earlier saves, and follow the glossary's links on small screens.
+- All that the page shows, including the notes, the book, its links and the download. The page tests play a whole game, share a draft between two tabs, load damaged and earlier saves, read the shelf during a night, and follow the glossary's links on small screens.
+- That books which ended under earlier rules open as they were, by the four in old_shelf.json.
+- That a double click takes back one phrase, and two separate presses take back two. A finger's double tap has only been tried by hand.
 - That poems outlast a killed browser, by test/killed_browser.py, which `stet test --scripts` runs.
 
 The tests also play generated games, and 180 fixed ones that reach every ending, with several phrases to a line. They compare each night with a plain model of "How to play", in rules/model.tests. In the fixed games, they compare what the notes foretold with what happened, and follow each link in the downloaded glossary.
