@@ -60,11 +60,12 @@ pub fn compose(
     pairing.feeling == answer or own == pairing.feeling
   }
 
-  // Any other image that can end an exchange was chosen for that meaning.
+  // In a goodbye, the spare image and its feeling come a line sooner.
   prove if subjects[1] is :feeling(_) and subjects[0] is :image(spare) {
     pairing_of(poem.subjects())?.image == spare
   }
 
+  // Any other image that can end an exchange was chosen for that meaning.
   prove every line in 0..3 {
     if subjects[line] is :image(image)
         and pairing_of(poem.subjects())?.image != image
