@@ -11,16 +11,20 @@ It is a page of HTML and SVG, written in Stet. Stet's pages are experimental, an
 
 ## How to play
 
-Choose a pattern and lift the stone. Pick phrases from the tray until each line has its syllables, and press a phrase in your poem to take it back. A double click takes back only the one that it was aimed at. The notes under your poem say how it will be read.
+Choose a pattern and lift the stone. Pick phrases from the tray until each line has its syllables, and press a phrase in your poem to take it back. A double click takes back only the one that it was aimed at. The notes under your poem say how it will be read. Phrases that share a line are parted by at least two word spaces, and on a phone your three lines stay in sight while you pick.
 
 - **Meanings.** A plain feeling settles on the nearest image before it, or else on the first one after it. The image keeps that meaning until either of you sets another feeling beside it. A reply may say only one feeling plainly.
 - **Their images.** Echo one by using it, turn it by giving it a new feeling, or ignore it.
 - **Their answer.** The stranger answers the feeling that your poem ends on, more warmly as the moonbow grows. If that answer already has an image, they use the image alone, and may add something of their own. In a farewell, an answer that would have been promise is sorrow.
-- **The moonbow** starts at 4 of 15. Echoing or turning an image adds 1, and ignoring them all costs 1. Giving what they hope for (see Hint) adds 2, or 3 with no plain feeling. A feeling that stings, such as gladness at their sorrow, costs 2, unless the poem also gives what they hope for. Parting always stings, and nothing makes up for it.
+- **Their hope.** Each stranger hopes for one feeling of their own, which depends on the one that their poem ends on, or for promise if they are asking to meet. A reply gives it only if it ends on that feeling and doesn't say parting. The table is `hope_after`, in site/src/rules/closeness.stet, and it spoils the game.
+- **Learning.** Until you have learned a hope, the Hint is only a clue about the person. You learn it by replying to a poem that ends on its feeling, whether you give it or not. From then on the Hint names it, and a note says when your draft gives it. After any reply that doesn't give their hope, the caption names it. A reply to their invitation, or one that brings a meeting, teaches nothing, and their invitation never brings that note. Each exchange starts with nothing learned.
+- **The moonbow** starts at 4 of 15. Echoing or turning an image adds 1, and ignoring them all costs 1. Giving what they hope for adds 2, or 3 with no plain feeling. A feeling that stings, such as gladness at their sorrow, costs 2, unless the poem also gives what they hope for. Parting always stings, and nothing makes up for it. A reply that neither gives their hope nor stings costs 1.
 - **A meeting.** A poem with no plain feeling, whose images mean longing and promise, is an invitation. It is accepted if the moonbow is whole. If you hold back, the stranger may ask, and a reply that ends on promise says yes, as does an invitation of your own. A reply that says parting, plainly or by an image, is never a yes. If it has a plain feeling, it is otherwise read as any other poem.
 - **The place and the hour.** Your yes may turn the image of either, and the meeting is still where and when it was proposed. If either image ends with another meaning, the ending names the poem that proposed them, which is the latest if they asked more than once. That goes for books already shelved too.
 - **Out of reach.** A meeting is out of reach when the moonbow, plus 4 for each reply still to be left before the ninth, is under 15. Before the ninth night, the caption then says so and lists no needs, and below 4 it still warns that the moonbow may go out. Only the moonbow is counted, so the caption may go on listing needs when there is no time left to make the images too.
 - **A farewell** comes if a poem with no plain feeling has an image that means parting, if the moonbow goes out, or if your ninth reply brings no meeting. If several apply, the first of those is the one told. Such a goodbye is a farewell even if it also ends on promise.
+- **What you learned of them** is the page after the glossary, once you have learned anything. It has a line for each hope, in the order learned. The line links to the first reply that gave it, or if none did, to the first that missed it.
+- **Earlier saves.** An exchange that ended before each stranger had their own hopes has no such page. One that was under way keeps its moonbow and draft, and takes up these rules from its next reply. Its earlier replies teach nothing, and until then the caption has the first night's sentence.
 
 The exchange, your draft and your shelf of books are kept in this browser, even if it is killed. There is room for about 600 books, and the page says if a save fails. A save from an earlier version is copied at the first change, and the original still takes up its room. Any book can be downloaded as one HTML file. The shelf is on the first screen, and whenever it has a book, each night offers "Your shelf", which leaves the night and your draft as they are. There are three strangers, and each book that you shelve brings the next.
 
@@ -34,6 +38,8 @@ These are meant to be as they are:
 - A save isn't refused because a phrase's words differ from today's.
 - A wordless reply that says parting is a goodbye, even if it ends on promise.
 - Farewells keep their order, and giving what was hoped for forgives every sting but parting.
+- Invitations aside, the page never tells you a hope that you haven't learned in this exchange, or whether a draft gives it. A shelved book still shows what you learned in that book, even during a night with the same stranger.
+- Each line of "What you learned of them" is true of the poem that it points to, as that poem was read then.
 - A save that loaded before still loads, with the same poems, glossary and outcome, even if today's rules wouldn't end it that way. So rules about endings are claims on `Exchange.reply`, and not on the saved type.
 
 ### Proved
