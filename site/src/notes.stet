@@ -1,5 +1,5 @@
 // The notes in the margins, which put the rules' findings into sentences.
-import ./rules/closeness { first_closeness, hopes, reception, whole_bow }
+import ./rules/closeness { first_closeness, hope, reception, whole_bow }
 import ./rules/exchange { Exchange }
 import ./rules/glossary { entries, gives, images_for, meaning }
 import ./rules/phrase { Image }
@@ -9,10 +9,10 @@ import ./rules/stranger { nights }
 
 must only panic explicitly
 
-// Joins words as in "this, that or the other".
-fn listed(words: [Text], conjunction: Str) -> Text {
+// Joins words as in "this, that and the other".
+fn listed(words: [Text]) -> Text {
   last = words.last() else return ""
-  if words.size == 1 { last } else { "{words[..words.size - 1].join(", ")} {conjunction} {last}" }
+  if words.size == 1 { last } else { "{words[..words.size - 1].join(", ")} and {last}" }
 }
 
 pub fn gloss(poems: [Poem], image: Image) -> Text {
@@ -53,11 +53,12 @@ pub fn what_they_say(exchange: Exchange) -> Text {
 }
 
 pub fn what_they_hope(exchange: Exchange) -> Text {
-  match exchange.latest_message() {
-    :feeling(feeling) => "They hope for {listed(hopes(feeling).map(it => Text(it.name)), "or")}."
-    :invitation(_, _) => "To say yes, end your poem on promise."
-    :nothing | :goodbye => ""
+  if exchange.latest_message() is :invitation(_, _) {
+    return "To say yes, end your poem on promise, and don't say parting."
   }
+
+  hoped = hope(exchange.stranger, exchange.poems) else return ""
+  "They hope for {hoped.name}."
 }
 
 // Says how the stranger would read a draft, one finding to a sentence.
@@ -104,7 +105,7 @@ pub fn how_it_landed(exchange: Exchange) -> Text {
   }
 
   (earlier, yours) = exchange.your_latest()
-  landed = reception(earlier, yours)
+  landed = reception(exchange.stranger, earlier, yours)
   attention = if landed.is_attentive {
     "You took up their image"
   } else {
@@ -163,5 +164,5 @@ pub fn next_step(exchange: Exchange) -> Text {
   if not is_whole { needs.push("the whole bow") }
   if hour is none { needs.push("an image for longing") }
   if place is none { needs.push("an image for promise") }
-  "To meet by the ninth night, you still need {listed(needs, "and")}."
+  "To meet by the ninth night, you still need {listed(needs)}."
 }

@@ -14,7 +14,7 @@ test "their images are glossed by the poem that gave each its meaning" {
   expect tab.has_text(css(".letter .margin p"), "Their poem ends on wonder.")
 
   tab.click("Hint")
-  expect tab.texts(css(".letter em")) == ["They hope for gladness, sorrow or longing."]
+  expect tab.texts(css(".letter em")) == ["They hope for gladness."]
   tab.click(css(".letter li:nth-child(2) button"))
   expect tab.is_visible("a young fox, 3 syllables")
 }
@@ -74,7 +74,7 @@ test "a careless reply shrinks the moonbow" {
 }
 
 test "an invitation that is too soon is flagged before it is left, and explained after" {
-  tab = open_midway(both_words, closeness: 10)
+  tab = open_midway(["bell - longing", "pine - promise", "moth heron doubt"], closeness: 10)
   expect tab.texts(css(".next")) == ["To meet by the ninth night, you still need the whole bow."]
   write(tab, ["after the last bell", "one pine clinging to the cliff"])
   expect preview_of(tab)[2] == "This asks them to meet you, though the moonbow isn't whole."

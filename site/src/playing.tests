@@ -1,8 +1,8 @@
 // Steps that the page tests share.
 import json
 import test_tabs { BrowserTab, css, open_tab }
-import ./rules/phrasebook { all_subjects, phrases_about }
-import ./rules/samples { haiku }
+import ./rules/phrasebook { all_subjects }
+import ./rules/samples { haiku, phrase_named }
 
 // Saves an exchange of haiku, whose other fields are in `rest` as JSON, and reloads the page.
 pub fn load(tab: BrowserTab, history: [Str], rest: Str) {
@@ -26,9 +26,8 @@ pub fn open_when_asked() -> BrowserTab {
 
 // Finds each phrase under its own tab, and presses it.
 pub fn write(tab: BrowserTab, texts: [Str]) {
-  known = all_subjects().flat_map(subject => phrases_about(subject))
   for text in texts {
-    phrase = known.first_where(it => it.text == text) else panic("there is no phrase {text}")
+    phrase = phrase_named(text)
     place = all_subjects().find(phrase.subject) else panic("its subject has no tab")
     tab.click(css("[role=tab]:nth-child({place + 1})"))
     tab.click("{text}, {phrase.syllables.with_noun("syllable", "syllables")}")

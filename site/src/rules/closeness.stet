@@ -1,7 +1,8 @@
 // How a reply brings the stranger closer, or doesn't. The page draws closeness as the moonbow.
 import ./phrase { Feeling, Image }
 import ./poem { Poem }
-import ./reading { ends_on, images_in, is_wordless, last_feeling, says, stance }
+import ./reading { ends_on, images_in, is_wordless, last_feeling, message, says, stance }
+import ./stranger { Stranger }
 
 must only panic explicitly
 
@@ -21,19 +22,50 @@ pub table mood(closeness: Closeness) -> Mood {
   else   => :close
 }
 
-// Returns what someone who ends a poem on this feeling hopes to find in the reply.
-pub fn hopes(feeling: Feeling) -> List<Feeling> {
-  match feeling {
-    :wonder => [:gladness, :sorrow, :longing]
-    :gladness => [:gladness, :wonder, :longing]
-    :sorrow => [:comfort, :promise]
-    :comfort => [:gladness, :wonder]
-    :doubt => [:comfort, :apology, :promise]
-    :apology => [:comfort, :gladness]
-    :longing => [:longing, :promise]
-    :promise => [:gladness, :longing, :promise]
-    :parting => [:sorrow, :apology]
+// What each stranger hopes for when their poem ends on a feeling. Only a farewell ends on parting.
+pub table hope_after(stranger: Stranger, theirs: Feeling) -> Feeling? {
+  :baker      | :wonder   => :gladness
+  :baker      | :gladness => :wonder
+  :baker      | :sorrow   => :comfort
+  :baker      | :comfort  => :longing
+  :baker      | :doubt    => :promise
+  :baker      | :apology  => :gladness
+  :baker      | :longing  => :longing
+  :baker      | :promise  => :gladness
+  :nurse      | :wonder   => :sorrow
+  :nurse      | :gladness => :gladness
+  :nurse      | :sorrow   => :sorrow
+  :nurse      | :comfort  => :wonder
+  :nurse      | :doubt    => :comfort
+  :nurse      | :apology  => :wonder
+  :nurse      | :longing  => :promise
+  :nurse      | :promise  => :longing
+  :clockmaker | :wonder   => :wonder
+  :clockmaker | :gladness => :longing
+  :clockmaker | :sorrow   => :promise
+  :clockmaker | :comfort  => :gladness
+  :clockmaker | :doubt    => :longing
+  :clockmaker | :apology  => :apology
+  :clockmaker | :longing  => :comfort
+  :clockmaker | :promise  => :promise
+  _           | :parting  => none
+}
+
+// Returns what they hope for in a reply to the last of these poems.
+pub fn hope(stranger: Stranger, poems: [Poem]) -> Feeling? {
+  proved require not poems.is_empty()
+
+  match message(poems[..poems.size - 1], poems[poems.size - 1]) {
+    :feeling(theirs) => hope_after(stranger, theirs)
+    :invitation(_, _) => :promise
+    :nothing | :goodbye => none
   }
+}
+
+pub fn gives_hope(earlier: [Poem], reply: Poem, hoped: Feeling) -> Bool {
+  claim result == (ends_on(earlier, reply, hoped) and not says(earlier, reply, :parting))
+
+  last_feeling(earlier, reply) == hoped and not says(earlier, reply, :parting)
 }
 
 table stings(theirs: Feeling, yours: Feeling) -> Bool {
@@ -47,7 +79,7 @@ table stings(theirs: Feeling, yours: Feeling) -> Bool {
 pub table Fit    | worth: Int {
   met_wordlessly | 3
   met            | 2
-  missed         | 0
+  missed         | -1
   stung          | -2
 }
 
@@ -55,7 +87,7 @@ pub table Fit    | worth: Int {
 pub data Reception { is_attentive: Bool, fit: Fit }
 
 // `earlier` ends with the stranger's poem that is being replied to.
-pub fn reception(earlier: [Poem], reply: Poem) -> Reception {
+pub fn reception(stranger: Stranger, earlier: [Poem], reply: Poem) -> Reception {
   proved require not earlier.is_empty()
   spec before = earlier[..earlier.size - 1]
   spec letter = earlier[earlier.size - 1]
@@ -64,34 +96,37 @@ pub fn reception(earlier: [Poem], reply: Poem) -> Reception {
   }
 
   claim every feeling: Feeling {
-    if ends_on(before, letter, feeling) { result.fit.worth == worth_of(earlier, reply, feeling) }
+    if ends_on(before, letter, feeling) {
+      result.fit.worth == worth_of(earlier, reply, feeling, hope(stranger, earlier))
+    }
   }
 
   theirs = earlier[earlier.size - 1]
   is_attentive = images_in(theirs).any(image => images_in(reply).has(image))
   asked = last_feeling(earlier[..earlier.size - 1], theirs)
-  fit = if asked is some(feeling) { fit_of(earlier, reply, feeling) } else { :missed }
+  hoped = hope(stranger, earlier)
+  fit = if asked is some(feeling) { fit_of(earlier, reply, feeling, hoped) } else { :missed }
   Reception { is_attentive, fit }
 }
 
-// A reply that gives what was hoped for is forgiven whatever else it says, except for parting.
-spec fn worth_of(earlier: [Poem], reply: Poem, asked: Feeling) -> Int {
+// A reply that ends on what was hoped for is forgiven whatever else it says, except for parting.
+spec fn worth_of(earlier: [Poem], reply: Poem, asked: Feeling, hoped: Feeling?) -> Int {
   if says(earlier, reply, :parting) { return -2 }
-  if any hoped in hopes(asked) { says(earlier, reply, hoped) } {
+  if hoped is some(feeling) and ends_on(earlier, reply, feeling) {
     return if is_wordless(reply) { 3 } else { 2 }
   }
 
-  if any said: Feeling { says(earlier, reply, said) and stings(asked, said) } { -2 } else { 0 }
+  if any said: Feeling { says(earlier, reply, said) and stings(asked, said) } { -2 } else { -1 }
 }
 
-fn fit_of(earlier: [Poem], reply: Poem, asked: Feeling) -> Fit {
-  claim result.worth == worth_of(earlier, reply, asked)
+fn fit_of(earlier: [Poem], reply: Poem, asked: Feeling, hoped: Feeling?) -> Fit {
+  claim result.worth == worth_of(earlier, reply, asked, hoped)
 
-  said = Feeling.all.filter(feeling => says(earlier, reply, feeling))
-  if said.any(feeling => hopes(asked).has(feeling)) and not said.has(:parting) {
+  if hoped is some(feeling) and gives_hope(earlier, reply, feeling) {
     return if is_wordless(reply) { :met_wordlessly } else { :met }
   }
 
+  said = Feeling.all.filter(feeling => says(earlier, reply, feeling))
   if said.any(feeling => stings(asked, feeling)) { :stung } else { :missed }
 }
 
@@ -100,7 +135,10 @@ pub fn Reception.move(self, closeness: Closeness) -> Closeness {
   claim result == min(max(sum, 0), 15)
 
   // A reply that is both attentive and kind never drives the stranger away.
-  claim if @is_attentive and @fit != :stung { result >= closeness and result > 0 }
+  claim if @is_attentive and @fit != :stung { result >= closeness }
+
+  // Nothing but giving their hope brings them closer.
+  claim result <= closeness or @fit is :met | :met_wordlessly
 
   // No one reply loses a stranger from where they began. Below that, the page gives a warning.
   claim closeness < first_closeness or result > 0

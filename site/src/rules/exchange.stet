@@ -130,7 +130,7 @@ pub fn Exchange.reply(edit self, poem: Poem) {
       == if @ending is some(:meeting(_)) {
         whole_bow
       } else {
-        reception(old @poems, poem).move(old @closeness)
+        reception(@stranger, old @poems, poem).move(old @closeness)
       }
   }
 
@@ -222,7 +222,7 @@ pub fn Exchange.reply(edit self, poem: Poem) {
   if poem.plain_feelings() > 1 { fail Refusal.too_plain }
 
   heard = message(@poems, poem)
-  closeness = reception(@poems, poem).move(@closeness)
+  closeness = reception(@stranger, @poems, poem).move(@closeness)
   ending = @ending_after(poem, heard, closeness)
   prove if ending is some(:meeting(meeting)) {
     images_for(@poems, :promise).has(meeting.place)

@@ -1,7 +1,7 @@
-import ./closeness { hopes }
+import ./closeness { hope }
 import ./glossary { meaning }
 import ./phrase { Subject }
-import ./reading { images_in, last_feeling }
+import ./reading { images_in }
 import ./samples { haiku, poem_on }
 
 // Sets up the middle of an exchange, which ends with the stranger's poem.
@@ -140,7 +140,7 @@ test "a saved invitation of the stranger's can be read only if the bow is whole"
 
 test "the stranger leaves the first chance of asking to you" {
   var exchange = with_both_words(whole_bow - 1)
-  exchange.reply(haiku("- fox -"))
+  exchange.reply(haiku("fox moth wonder"))
   expect exchange.closeness == whole_bow and exchange.latest_message() is :feeling(_)
 }
 
@@ -167,7 +167,7 @@ test "once the bow is whole, the stranger supplies an image that an invitation l
 // Longing is on the baker's mind on the sixth night.
 test "a wary stranger confides doubt in place of longing" {
   history = List.filled(8, "pine - comfort") + ["fox - sorrow"]
-  for (closeness, confided) in [(6, Feeling.doubt), (7, Feeling.longing)] {
+  for (closeness, confided) in [(7, Feeling.doubt), (8, Feeling.longing)] {
     var exchange = midway(history, closeness: closeness)
     exchange.reply(haiku("- fox -"))
     expect exchange.latest_says() == [Feeling.comfort, confided]
@@ -189,9 +189,9 @@ test "one clumsy first reply doesn't end the exchange" {
   expect exchange.closeness == 1 and exchange.ending is none
 }
 
-test "a stranger who is ignored four times leaves" (stranger: Stranger, seed: u32) {
+test "a stranger who is ignored twice leaves" (stranger: Stranger, seed: u32) {
   var exchange = Exchange(stranger, :haiku, seed)
-  for _ in 0..4 { exchange.reply(haiku("- - -")) }
+  for _ in 0..2 { exchange.reply(haiku("- - -")) }
   expect exchange.ending == Ending.farewell(:estranged)
 }
 
@@ -213,8 +213,8 @@ test "on the last night, a meeting, a goodbye and a dark bow each come before th
   expect ending_on_last_night("bell - pine", whole_bow) is some(:meeting(_))
   expect ending_on_last_night("bell - pine", whole_bow - 1) == Ending.farewell(:moonset)
   expect ending_on_last_night("- boat -", 1) == Ending.farewell(:chosen)
-  expect ending_on_last_night("- - -", 1) == Ending.farewell(:estranged)
-  expect ending_on_last_night("- - -", 2) == Ending.farewell(:moonset)
+  expect ending_on_last_night("- - -", 2) == Ending.farewell(:estranged)
+  expect ending_on_last_night("- - -", 3) == Ending.farewell(:moonset)
 }
 
 test "a ninth reply that would be a yes but for parting ends in the moonset" {
@@ -234,8 +234,7 @@ fn thoughtful_reply(exchange: Exchange) -> Poem {
     return poem_on([:scenery, :image(hour), :image(place)], exchange.pattern)
   }
 
-  asked = last_feeling(poems[..poems.size - 1], exchange.latest()) else panic("they said nothing")
-  hoped = hopes(asked).last() else panic("they hope for nothing")
+  hoped = hope(exchange.stranger, poems) else panic("they hope for nothing")
   if images_for(poems, hoped).first() is some(word) {
     return poem_on([echo, :scenery, :image(word)], exchange.pattern)
   }
@@ -253,6 +252,26 @@ test "a thoughtful player always comes to a meeting, with nights to spare" (
   while exchange.ending is none { exchange.reply(thoughtful_reply(exchange)) }
   expect exchange.ending is some(:meeting(_))
   expect 5 <= exchange.night() <= nights
+}
+
+test "a player who gives every hope always meets, and one who never does gets no closer" {
+  for seed in 0..100 {
+    for stranger in Stranger.all {
+      for pattern in Pattern.all {
+        var attentive = Exchange(stranger, pattern, u32(seed)), heedless = copy attentive
+        while attentive.ending is none { attentive.reply(thoughtful_reply(attentive)) }
+        expect attentive.ending is some(:meeting(_))
+
+        while heedless.ending is none {
+          others = Feeling.all.filter(it => it != hope(stranger, heedless.poems))
+          last = Subject.feeling(others[(seed + heedless.night()) % others.size])
+          echo = Subject.image(images_in(heedless.latest())[0])
+          heedless.reply(poem_on([echo, :image(Image.all[seed % 10]), last], pattern))
+          expect heedless.closeness <= 4
+        }
+      }
+    }
+  }
 }
 
 // A turn of none is played thoughtfully, so that the exchange often gets far.

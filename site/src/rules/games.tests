@@ -1,12 +1,12 @@
 // Whole games, put together phrase by phrase at the desk, as a player does.
 import random { Rng }
-import ./closeness { hopes, whole_bow }
+import ./closeness { hope, whole_bow }
 import ./desk { Desk }
 import ./exchange { Exchange }
 import ./glossary { images_for }
 import ./phrase { Feeling, Image, Subject }
 import ./phrasebook { all_subjects, phrases_about }
-import ./poem { Pattern }
+import ./poem { LineNumber, Pattern }
 import ./reading { images_in }
 import ./stranger { Stranger }
 
@@ -40,13 +40,13 @@ fn ideas(exchange: Exchange, care: Care, edit rng: Rng) -> List<Subject> {
     return [word(exchange, first, edit rng), word(exchange, :promise, edit rng)]
   }
 
-  asked = if exchange.latest_message() is :feeling(feeling) { feeling } else { Feeling.promise }
+  hoped = hope(exchange.stranger, exchange.poems) else panic("they hope for nothing")
   echo = Subject.image(pick(images_in(exchange.latest()), edit rng))
-  [echo, stray, word(exchange, pick(hopes(asked), edit rng), edit rng)]
+  [echo, stray, word(exchange, hoped, edit rng)]
 }
 
-fn add_short_phrase(edit desk: Desk, subject: Subject, edit rng: Rng) {
-  desk.choose_line(rng.below(3))
+fn add_short_phrase(edit desk: Desk, subject: Subject, line: LineNumber, edit rng: Rng) {
+  desk.choose_line(line)
   desk.add(pick(phrases_about(subject).filter(it => it.syllables <= 3), edit rng))
 }
 
@@ -54,11 +54,17 @@ fn add_short_phrase(edit desk: Desk, subject: Subject, edit rng: Rng) {
 pub fn play(stranger: Stranger, pattern: Pattern, care: Care, seed: u32) -> List<Desk> {
   var rng = random.new(seed), desk = Desk(Exchange(stranger, pattern, seed)), desks = List<Desk>()
   while desk.exchange.ending is none {
-    for subject in ideas(desk.exchange, care, edit rng) {
-      add_short_phrase(edit desk, subject, edit rng)
+    // The last idea is tried on the last line, since a hope is given only by ending on it.
+    subjects = ideas(desk.exchange, care, edit rng)
+    for at, subject in subjects {
+      line = if at == subjects.size - 1 { 2 } else { rng.below(3) }
+      add_short_phrase(edit desk, subject, line, edit rng)
     }
 
-    while not desk.is_finished() { add_short_phrase(edit desk, :scenery, edit rng) }
+    while not desk.is_finished() {
+      add_short_phrase(edit desk, :scenery, rng.below(3), edit rng)
+    }
+
     desks.push(desk)
     desk.send()
     if desk.exchange.poems.size != 2 * desks.size + 1 { panic("a finished draft wasn't sent") }
@@ -68,7 +74,10 @@ pub fn play(stranger: Stranger, pattern: Pattern, care: Care, seed: u32) -> List
   desks
 }
 
-// These are the same on every run, so a test can expect what they cover.
+// These are the same on every run, so a test can expect what they cover. Many are played with
+// full care, since few others get as far as an invitation.
 pub fn sample_games() -> List<List<Desk>> {
-  List.filled_by(180, n => play(Stranger.all[n % 3], Pattern.all[n / 3 % 3], n % 5, u32(n)))
+  List.filled_by(180, n => {
+    play(Stranger.all[n % 3], Pattern.all[n / 3 % 3], min(n % 7, 4), u32(n))
+  })
 }

@@ -1,6 +1,6 @@
 // README.md's "How to play", written out again with a notebook, and compared with whole games.
-// It takes only two tables from the rules, `hopes` and `answer`, which have their own tests.
-import ./closeness { Mood, hopes }
+// It takes only two tables from the rules, `hope_after` and `answer`, which have their own tests.
+import ./closeness { Mood, hope_after }
 import ./desk { Desk }
 import ./exchange { Ending, Meeting, Walker }
 import ./games { Care, play, sample_games }
@@ -61,7 +61,14 @@ fn Heard.message(self) -> Message {
   if @said.last() is some(last) { :feeling(last.0) } else { :nothing }
 }
 
-fn bow_after(bow: Int, theirs: Heard, yours: Heard) -> Int {
+fn Heard.ends_on(self) -> Feeling? { (try @said.last()).0 }
+
+fn hoped_for(stranger: Stranger, theirs: Heard) -> Feeling? {
+  if theirs.message() is :invitation(_, _) { return :promise }
+  hope_after(stranger, try theirs.ends_on())
+}
+
+fn bow_after(stranger: Stranger, bow: Int, theirs: Heard, yours: Heard) -> Int {
   asked = theirs.said[theirs.said.size - 1].0
   is_stung = (asked is :sorrow | :doubt and yours.has(:gladness))
     or (asked is :apology | :longing | :promise and yours.has(:doubt))
@@ -69,29 +76,30 @@ fn bow_after(bow: Int, theirs: Heard, yours: Heard) -> Int {
   var change = if theirs.images.any(image => yours.images.has(image)) { 1 } else { -1 }
   if yours.has(:parting) {
     change -= 2
-  } else if hopes(asked).any(feeling => yours.has(feeling)) {
+  } else if yours.ends_on() == hoped_for(stranger, theirs) {
     change += if yours.plain == 0 { 3 } else { 2 }
-  } else if is_stung {
-    change -= 2
+  } else {
+    change -= if is_stung { 2 } else { 1 }
   }
 
   (bow + change).clamp(0, 15)
 }
 
-fn ending_after(bow: Int, night: Int, theirs: Heard, yours: Heard) -> Ending? {
+fn ending_after(stranger: Stranger, bow: Int, night: Int, theirs: Heard, yours: Heard) -> Ending? {
   proposer: Walker = if theirs.message() is :invitation(_, _) { :stranger } else { :you }
   match (theirs.message(), yours.message()) {
     (_, :goodbye) => Ending.farewell(:chosen)
     (_, :invitation(place, hour)) if bow == 15 => Ending.meeting(Meeting { place, hour, proposer })
     (:invitation(place, hour), :feeling(:promise)) if not yours.has(:parting) =>
       Ending.meeting(Meeting { place, hour, proposer })
-    _ if bow_after(bow, theirs, yours) == 0 => Ending.farewell(:estranged)
+    _ if bow_after(stranger, bow, theirs, yours) == 0 => Ending.farewell(:estranged)
     _ if night == 9 => Ending.farewell(:moonset)
     else => none
   }
 }
 
 fn expect_agreement(desks: [Desk]) {
+  stranger = desks[0].exchange.stranger
   var notebook = Notebook {}, bow = 4
   var theirs = notebook.hear(desks[0].exchange.poems[0])
   for night in 1..desks.size {
@@ -99,9 +107,9 @@ fn expect_agreement(desks: [Desk]) {
     yours = notebook.hear(desks[night - 1].draft)
     mood: Mood = if bow == 15 { :close } else if bow >= 8 { :warm } else { :wary }
     var due = answer(yours.message(), mood)
-    ending = ending_after(bow, night, theirs, yours)
+    ending = ending_after(stranger, bow, night, theirs, yours)
     if ending is some(:farewell(_)) and due == :promise { due = :sorrow }
-    bow = if ending is some(:meeting(_)) { 15 } else { bow_after(bow, theirs, yours) }
+    bow = if ending is some(:meeting(_)) { 15 } else { bow_after(stranger, bow, theirs, yours) }
     theirs = notebook.hear(exchange.poems[2 * night])
 
     expect yours.plain <= 1 and exchange.poems[2 * night - 1] == desks[night - 1].draft

@@ -1,6 +1,6 @@
 // Short ways to write poems in the tests of the rules.
 import ./phrase { Feeling, Image, Phrase, Subject }
-import ./phrasebook { phrases_about }
+import ./phrasebook { all_subjects, phrases_about }
 import ./poem { Line, Pattern, Poem, syllables }
 
 fn subject_named(name: Str) -> Subject {
@@ -20,6 +20,18 @@ pub fn poem_on(subjects: [Subject], pattern: Pattern = :haiku) -> Poem {
     poem.lines[line].push(phrase_of(subjects[line], pattern.beats[line]))
   }
 
+  poem
+}
+
+pub fn phrase_named(text: Str) -> Phrase {
+  known = all_subjects().flat_map(subject => phrases_about(subject))
+  known.first_where(it => it.text == text) else panic("there is no phrase {text}")
+}
+
+// Makes a poem that has one phrase to a line, from its words, with " / " between the lines.
+pub fn quoted(words: Str) -> Poem {
+  var poem = Poem {}
+  for line, text in words.split_text(" / ").list() { poem.lines[line].push(phrase_named(text)) }
   poem
 }
 

@@ -30,7 +30,8 @@ test "the stranger's invitation can be accepted as the hint says" {
   send(tab, ["a fox stops to drink", "a pale bow over the pool", "the water goes on"])
   expect tab.has_text(css(".letter .margin p"), "They are asking.")
   tab.click("Hint")
-  expect tab.texts(css(".letter em")) == ["To say yes, end your poem on promise."]
+  expect tab.texts(css(".letter em"))
+    == ["To say yes, end your poem on promise, and don't say parting."]
 
   write(tab, ["colors in the spray", "the falls talk on in the dark", "the pine leans closer"])
   expect tab.is_visible("This says yes.")

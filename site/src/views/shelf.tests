@@ -19,7 +19,7 @@ test "each finished book is shelved once, and the next stranger is someone else"
   tab.double_click(go_home)
   tab.click("Lift the stone")
   expect tab.is_visible("A slip of ruled paper is waiting under the stone.")
-  for _ in 0..4 {
+  for _ in 0..2 {
     send(tab, ["the water goes on", "a pale bow over the pool", "colors in the spray"])
   }
 
@@ -27,7 +27,7 @@ test "each finished book is shelved once, and the next stranger is someone else"
   tab.click(go_home)
 
   tab.reload()
-  expect tab.texts(css(".shelf small")) == ["A farewell, in 9 poems", "A meeting, in 5 poems"]
+  expect tab.texts(css(".shelf small")) == ["A farewell, in 5 poems", "A meeting, in 5 poems"]
   tab.click(css(".shelf li:last-child button"))
   expect tab.texts(css(".label h2")) == ["The Bell and the Pine"]
 }
