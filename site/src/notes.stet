@@ -98,9 +98,9 @@ fn upshot(exchange: Exchange, draft: Poem) -> Text {
   }
 }
 
-// Says why the moonbow grew or shrank.
+// Says why the moonbow grew or shrank, and what they had hoped for if you didn't give it.
 pub fn how_it_landed(exchange: Exchange) -> Text {
-  if exchange.poems.size < 3 {
+  if exchange.poems.size < 3 or exchange.is_from_earlier_rules(exchange.poems.size - 2) {
     return "It grows when you take up their images, and meet their hopes."
   }
 
@@ -119,7 +119,12 @@ pub fn how_it_landed(exchange: Exchange) -> Text {
     :stung => "said something that stung"
   }
 
-  "{attention}, {if landed.is_attentive == (landed.fit.worth > 0) { "and" } else { "but" }} {fit}."
+  is_given = landed.fit is :met | :met_wordlessly
+  verdict = "{attention}, {if landed.is_attentive == is_given { "and" } else { "but" }} {fit}."
+  if is_given { return verdict }
+
+  hoped = hope(exchange.stranger, earlier) else return verdict
+  "{verdict} They had hoped that it would end on {hoped.name}."
 }
 
 const out_of_reach =

@@ -1,5 +1,6 @@
 import test_tabs { BrowserTab, css }
-import ./playing { open_midway, send, write }
+import ./playing { open_having_learned, open_midway, open_when_asked, send, write }
+import ./rules/stranger { Stranger }
 
 with test_tabs
 
@@ -58,7 +59,9 @@ test "an echo alone is noticed, though it doesn't meet their hope" {
   tab = open_midway(["moth heron sorrow"])
   send(tab, ["a moth on my sleeve", "a pale bow over the pool", "the water goes on"])
   expect tab.has_text(css(".letter .margin p"), "They found no meaning in your poem.")
-  expect tab.is_visible("You took up their image, but didn't meet their hope.")
+  expect tab.is_visible(
+    "You took up their image, but didn't meet their hope. They had hoped that it would end on comfort."
+  )
 }
 
 test "a careless reply shrinks the moonbow" {
@@ -68,8 +71,10 @@ test "a careless reply shrinks the moonbow" {
     css(".letter .margin p"),
     "They heard your gladness, and answered with wonder.",
   )
-  expect tab.texts(css(".progress > *"))[..2]
-    == ["The moonbow 2 of 15", "You ignored their images, and said something that stung."]
+  expect tab.texts(css(".progress > *"))[..2] == [
+    "The moonbow 2 of 15",
+    "You ignored their images, and said something that stung. They had hoped that it would end on comfort.",
+  ]
   expect tab.texts(css(".next")) == ["If it goes out, they will stop coming."]
 }
 
@@ -115,4 +120,49 @@ test "the ninth night is announced as the last, and ends in a farewell" {
   expect tab.texts(css(".next")) == ["This is the last night, and too late for a meeting."]
   send(tab, ["one heron, wading", "the pine combs mist from the air", "you are not alone"])
   expect tab.has_text(css(".finale"), "The moon has grown too thin")
+}
+
+const comforting: [Str] = [
+  "the moth dries its wings",
+  "a heron in the shallows",
+  "you are not alone",
+]
+
+fn moonbow(tab: BrowserTab) -> List<Text> { tab.texts(css(".progress > *"))[..2] }
+
+test "the reply that the baker hopes for isn't what the nurse does" {
+  (stranger, first_line, bow, caption) = each(
+    (Stranger.baker, comforting[0], 7, "You took up their image, and met their hope."),
+    (
+      Stranger.nurse,
+      comforting[0],
+      4,
+      "You took up their image, but didn't meet their hope. They had hoped that it would end on sorrow.",
+    ),
+    (
+      Stranger.nurse,
+      "a bell, far downhill",
+      2,
+      "You ignored their images, and didn't meet their hope. They had hoped that it would end on sorrow.",
+    ),
+  )
+  tab = open_midway(["moth fox sorrow"], closeness: 4, stranger: stranger)
+  send(tab, [first_line] + comforting[1..])
+  expect moonbow(tab) == ["The moonbow {bow} of 15", caption]
+}
+
+test "a reply that isn't a yes is told that they had hoped for promise" {
+  tab = open_when_asked()
+  send(tab, ["wind high in the pine", "a moth asleep on the page", "how lucky I am"])
+  expect moonbow(tab) == [
+    "The moonbow 15 of 15",
+    "You took up their image, but didn't meet their hope. They had hoped that it would end on promise.",
+  ]
+}
+
+test "the caption says how a saved reply landed only if it was left under these rules" {
+  history = ["moth fox sorrow", "moth - wonder", "- - sorrow"]
+  expect moonbow(open_midway(history))[1]
+    == "It grows when you take up their images, and meet their hopes."
+  expect moonbow(open_having_learned(history))[1].ends_with("would end on comfort.")
 }

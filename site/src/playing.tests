@@ -3,19 +3,33 @@ import json
 import test_tabs { BrowserTab, css, open_tab }
 import ./rules/phrasebook { all_subjects }
 import ./rules/samples { haiku, phrase_named }
+import ./rules/stranger { Stranger }
 
 // Saves an exchange of haiku, whose other fields are in `rest` as JSON, and reloads the page.
-pub fn load(tab: BrowserTab, history: [Str], rest: Str) {
+pub fn load(tab: BrowserTab, history: [Str], rest: Str, stranger: Stranger = :baker) {
   poems = json.encode(history.map(names => haiku(names)))
-  exchange = `{"stranger":"baker","pattern":"haiku","seed":7,"poems":` + "{poems},{rest}\}"
+  exchange =
+    `{"pattern":"haiku","seed":7,"poems":` + "{poems},\"stranger\":\"{stranger.name}\",{rest}\}"
   tab.store(:unsent, "waterfall", `{"desk":{"exchange":` + exchange + "\}\}")
   tab.reload()
 }
 
-// Opens the page in the middle of an exchange of haiku, which ends with the stranger's poem.
-pub fn open_midway(history: [Str], closeness: Int = 5) -> BrowserTab {
+// Opens the page in the middle of an exchange of haiku, which ends with the stranger's poem. As
+// in an older save, the replies so far teach nothing.
+pub fn open_midway(history: [Str], closeness: Int = 5, stranger: Stranger = :baker) -> BrowserTab {
   tab = open_tab("/")
-  load(tab, history, `"closeness":` + "{closeness}")
+  load(tab, history, `"closeness":` + "{closeness}", stranger: stranger)
+  tab
+}
+
+// Opens the page like that, but with all that the replies so far would have taught.
+pub fn open_having_learned(
+  history: [Str],
+  closeness: Int = 5,
+  stranger: Stranger = :baker,
+) -> BrowserTab {
+  tab = open_tab("/")
+  load(tab, history, `"teaches_from":1,"closeness":` + "{closeness}", stranger: stranger)
   tab
 }
 

@@ -35,6 +35,9 @@ pub type Exchange {
   pub readonly ending: Ending?,
   // This is the feeling that the stranger's latest poem gave in answer to yours.
   pub readonly answered: Feeling? = none,
+  // This is the place of your first reply since each stranger has had their own hopes. An older
+  // save may have replies before it, or may have ended without one.
+  pub readonly teaches_from: Size? = none,
 }
   // Every poem keeps the chosen pattern.
   claim every poem in @poems { poem.keeps(@pattern) }
@@ -94,6 +97,11 @@ pub fn Exchange.your_latest(self) -> ([Poem], Poem) {
   proved require @poems.size >= 3
 
   (@poems[..@poems.size - 2], @poems[@poems.size - 2])
+}
+
+// Whether the reply at this place was left while every stranger hoped for the same things.
+pub fn Exchange.is_from_earlier_rules(self, place: Int) -> Bool {
+  place < (@teaches_from else return true)
 }
 
 // Leaves your poem under the stone, and takes the stranger's answer from there.
@@ -234,6 +242,7 @@ pub fn Exchange.reply(edit self, poem: Poem) {
   theirs = @write_back(poems, heard, closeness, ending)
   poems.push(theirs)
 
+  if @teaches_from is none { @teaches_from = @poems.size }
   @poems = poems
   @answered = answered
   @closeness = if ending is some(:meeting(_)) { whole_bow } else { closeness }

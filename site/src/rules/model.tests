@@ -5,12 +5,17 @@ import ./desk { Desk }
 import ./exchange { Ending, Meeting, Walker }
 import ./games { Care, play, sample_games }
 import ./glossary { Entry, entries }
+import ./lessons { Lesson, learned_hope, lessons }
 import ./phrase { Feeling, Image }
 import ./poem { Pattern, Poem }
 import ./reading { Message }
 import ./stranger { Stranger, answer }
 
-type Notebook { meanings: Map<Image, List<Entry>> = Map(), poems: Size = 0 }
+type Notebook {
+  meanings: Map<Image, List<Entry>> = Map(),
+  poems: Size = 0,
+  learned: Map<Feeling, Lesson> = Map(),
+}
 
 // `said` has the feelings of a poem in order, each with the image that said it, if one did.
 data Heard { images: List<Image>, said: List<(Feeling, Image?)>, plain: Int }
@@ -98,6 +103,16 @@ fn ending_after(stranger: Stranger, bow: Int, night: Int, theirs: Heard, yours: 
   }
 }
 
+// Notes what your reply, which was the last poem to be heard, has shown of them.
+fn Notebook.learn(edit self, stranger: Stranger, theirs: Heard, yours: Heard) {
+  :feeling(after) = theirs.message() else return
+  hope = hoped_for(stranger, theirs) else panic("they hope for nothing")
+  is_given = yours.ends_on() == hope and not yours.has(:parting)
+  if not @learned.has(after) or (is_given and @learned.get(after)?.is_given == false) {
+    @learned[after] = Lesson { after, hope, poem: @poems - 1, is_given }
+  }
+}
+
 fn expect_agreement(desks: [Desk]) {
   stranger = desks[0].exchange.stranger
   var notebook = Notebook {}, bow = 4
@@ -110,6 +125,7 @@ fn expect_agreement(desks: [Desk]) {
     ending = ending_after(stranger, bow, night, theirs, yours)
     if ending is some(:farewell(_)) and due == :promise { due = :sorrow }
     bow = if ending is some(:meeting(_)) { 15 } else { bow_after(stranger, bow, theirs, yours) }
+    if ending is not some(:meeting(_)) { notebook.learn(stranger, theirs, yours) }
     theirs = notebook.hear(exchange.poems[2 * night])
 
     expect yours.plain <= 1 and exchange.poems[2 * night - 1] == desks[night - 1].draft
@@ -117,6 +133,12 @@ fn expect_agreement(desks: [Desk]) {
     expect exchange.closeness == bow
     expect exchange.ending == ending
     expect exchange.latest_message() == theirs.message()
+    expect lessons(exchange) == notebook.learned.values()
+    expect learned_hope(exchange) == match theirs.message() {
+      :feeling(after) => notebook.learned.get(after)?.hope
+      else => none
+    }
+
     for image in Image.all {
       expect entries(exchange.poems, image) == (notebook.meanings.get(image) else [])
     }
