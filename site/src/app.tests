@@ -1,6 +1,8 @@
 import json
 import test_tabs { BrowserTab, css, open_tab }
-import ./playing { load, open_midway, write }
+import ./clues { clue }
+import ./playing { hint, load, open_midway, write }
+import ./rules/closeness { hope_after }
 import ./rules/keepsakes { Keepsakes }
 import ./rules/phrase { Feeling, Image }
 import ./rules/phrasebook { all_subjects, phrases_about }
@@ -42,6 +44,12 @@ fn image_meaning(tab: BrowserTab, feeling: Str) -> Text? {
   tab.texts(css(".image .name"))[try tab.texts(css(".image small")).find(feeling)]
 }
 
+// Takes the feeling that the Hint names, or else guesses the baker's clue rightly.
+fn hinted(text: Str) -> Feeling? {
+  if Feeling.all.first_where(it => text.contains(it.name)) is some(named) { return named }
+  hope_after(:baker, try Feeling.all.first_where(it => clue(:baker, it) == text))
+}
+
 // Chooses the subjects of three lines, by nothing but what the page shows and hints.
 fn plan_reply(tab: BrowserTab) -> [Text; 3] {
   advice = tab.texts(css(".next"))[0]
@@ -50,9 +58,7 @@ fn plan_reply(tab: BrowserTab) -> [Text; 3] {
     return ["and, but…", named[0].name, named[1].name]
   }
 
-  tab.click("Hint")
-  hint = tab.texts(css(".letter em"))[0]
-  hoped = Feeling.all.last_where(feeling => hint.contains(feeling.name)) else panic("no hint")
+  hoped = hinted(hint(tab)) else panic("no hint")
   echo = tab.texts(css(".gloss b"))[0]
   if image_meaning(tab, hoped.name) is some(word) { return [echo, "and, but…", word] }
   [echo, image_meaning(tab, "") else panic("no image is free"), hoped.name]

@@ -1,5 +1,5 @@
 // What the notes say of a draft is compared with what happens once it is sent.
-import ./notes { how_they_read, next_step, preview }
+import ./notes { how_it_landed, how_they_read, next_step, preview, what_they_hope }
 import ./rules/closeness { mood }
 import ./rules/exchange { Ending }
 import ./rules/games { sample_games }
@@ -86,4 +86,29 @@ test "a reply changes what an image means exactly when a note said that it would
       }
     }
   }
+}
+
+test "a hope is told only after a reply to its feeling, and then the caption bears it out" {
+  var foretold = 0
+  for desks in sample_games() {
+    var answered = Set<Feeling>()
+    for night in 1..desks.size {
+      (desk, caption) = (desks[night - 1], how_it_landed(desks[night].exchange))
+      is_given = caption.contains(" met their hope")
+      expect caption.contains("They had hoped that it would end on ") == not is_given
+
+      theirs = desk.exchange.latest_message()
+      is_learned = theirs is :feeling(feeling) and answered.has(feeling)
+      named = what_they_hope(desk.exchange).strip_prefix("They hope for ")
+      expect (named is not none) == is_learned
+      expect named is not some(name) or is_given or caption.ends_with(" end on {name}")
+
+      has_note = preview(desk.exchange, desk.draft).has("This is what they hope for.")
+      expect has_note == (is_learned and is_given)
+      if has_note { foretold += 1 }
+      if theirs is :feeling(feeling) { answered.add(feeling) }
+    }
+  }
+
+  expect foretold > 0
 }

@@ -1,7 +1,9 @@
 // The notes in the margins, which put the rules' findings into sentences.
-import ./rules/closeness { first_closeness, hope, reception, whole_bow }
+import ./clues { clue }
+import ./rules/closeness { first_closeness, gives_hope, hope, reception, whole_bow }
 import ./rules/exchange { Exchange }
 import ./rules/glossary { entries, gives, images_for, meaning }
+import ./rules/lessons { learned_hope }
 import ./rules/phrase { Image }
 import ./rules/poem { Poem }
 import ./rules/reading { Stance, image_saying, images_in, message, says }
@@ -52,14 +54,17 @@ pub fn what_they_say(exchange: Exchange) -> Text {
   }
 }
 
+// The Hint names a hope once you have learned it, and until then is only a clue.
 pub fn what_they_hope(exchange: Exchange) -> Text {
-  if exchange.latest_message() is :invitation(_, _) {
-    return "To say yes, end your poem on promise, and don't say parting."
+  if learned_hope(exchange) is some(hoped) { return "They hope for {hoped.name}." }
+  match exchange.latest_message() {
+    :feeling(theirs) => clue(exchange.stranger, theirs)
+    :invitation(_, _) => "To say yes, end your poem on promise, and don't say parting."
+    :nothing | :goodbye => ""
   }
-
-  hoped = hope(exchange.stranger, exchange.poems) else return ""
-  "They hope for {hoped.name}."
 }
+
+const as_hoped = "This is what they hope for."
 
 // Says how the stranger would read a draft, one finding to a sentence.
 pub fn preview(exchange: Exchange, draft: Poem) -> List<Text> {
@@ -69,8 +74,12 @@ pub fn preview(exchange: Exchange, draft: Poem) -> List<Text> {
     ]
   }
 
-  images = images_in(draft).map(image => image_note(exchange.poems, draft, image))
-  images + [upshot(exchange, draft)]
+  var notes = images_in(draft).map(image => image_note(exchange.poems, draft, image))
+  if learned_hope(exchange) is some(hoped) and gives_hope(exchange.poems, draft, hoped) {
+    notes.push(as_hoped)
+  }
+
+  notes + [upshot(exchange, draft)]
 }
 
 fn image_note(poems: [Poem], draft: Poem, image: Image) -> Text {

@@ -1,5 +1,5 @@
 import test_tabs { BrowserTab, css }
-import ./playing { open_having_learned, open_midway, open_when_asked, send, write }
+import ./playing { hint, open_having_learned, open_midway, open_when_asked, send, write }
 import ./rules/stranger { Stranger }
 
 with test_tabs
@@ -15,7 +15,7 @@ test "their images are glossed by the poem that gave each its meaning" {
   expect tab.has_text(css(".letter .margin p"), "Their poem ends on wonder.")
 
   tab.click("Hint")
-  expect tab.texts(css(".letter em")) == ["They hope for gladness."]
+  expect tab.texts(css(".letter em")) == [clue(:baker, :wonder)]
   tab.click(css(".letter li:nth-child(2) button"))
   expect tab.is_visible("a young fox, 3 syllables")
 }
@@ -165,4 +165,62 @@ test "the caption says how a saved reply landed only if it was left under these 
   expect moonbow(open_midway(history))[1]
     == "It grows when you take up their images, and meet their hopes."
   expect moonbow(open_having_learned(history))[1].ends_with("would end on comfort.")
+}
+
+const nurses_sorrow = "They don't want mending. They want to know that you have lost something too."
+
+test "before a hope is learned, the Hint is a clue, and the notes don't depend on the stranger" {
+  stranger = each(Stranger.all)
+  tab = open_midway(["moth fox sorrow"], stranger: stranger)
+  expect hint(tab) == if stranger == :nurse { nurses_sorrow } else { clue(stranger, :sorrow) }
+  write(tab, comforting)
+  expect preview_of(tab) == [
+    "The moth has no meaning yet.",
+    "The heron will come to mean comfort.",
+    "It ends on comfort, so that is what they will answer.",
+  ]
+}
+
+test "one hope's lesson says nothing of another, though both are for the same feeling" {
+  tab = open_having_learned(
+    ["moth fox sorrow", "moth heron comfort", "- - wonder"],
+    stranger: :nurse,
+  )
+  expect hint(tab) == clue(:nurse, :wonder)
+  write(tab, ["fox eyes in the ferns"])
+  expect preview_of(tab)
+    == ["The fox says sorrow.", "It ends on sorrow, so that is what they will answer."]
+}
+
+test "a learned hope is named, after a reload too, and a note says when a draft gives it" {
+  history = ["moth fox sorrow", "moth heron comfort", "- - wonder", "fox - -", "- - sorrow"]
+  tab = open_having_learned(history, stranger: :nurse)
+  expect hint(tab) == "They hope for sorrow."
+  tab.reload()
+  expect hint(tab) == "They hope for sorrow."
+
+  write(tab, ["fox eyes in the ferns", "the falls talk on in the dark", "the water goes on"])
+  expect preview_of(tab) == [
+    "The fox says sorrow.",
+    "This is what they hope for.",
+    "It ends on sorrow, so that is what they will answer.",
+  ]
+
+  for ungiving in [
+    ["fox eyes in the ferns", "a heron in the shallows"],
+    ["a moth", "I must go", "a fox curled beneath the ledge"],
+  ] {
+    tab.click("Clear")
+    write(tab, ungiving)
+    expect not preview_of(tab).has("This is what they hope for.")
+  }
+}
+
+// The clockmaker hopes for promise after promise, and their invitation ends on that.
+test "their invitation has its own Hint and never brings that note, whatever has been learned" {
+  history = ["pine - promise", "bell - longing", "- bell pine"]
+  tab = open_having_learned(history, closeness: 15, stranger: :clockmaker)
+  expect hint(tab) == "To say yes, end your poem on promise, and don't say parting."
+  write(tab, ["the pine leans closer"])
+  expect preview_of(tab) == ["The pine says promise.", "This says yes."]
 }

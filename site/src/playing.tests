@@ -53,6 +53,12 @@ pub fn send(tab: BrowserTab, texts: [Str]) {
   tab.click("Leave it under the stone")
 }
 
+// Opens the Hint, which has to be closed, and reads it.
+pub fn hint(tab: BrowserTab) -> Text {
+  tab.click("Hint")
+  tab.texts(css(".letter em"))[0]
+}
+
 pub fn draft_lines(tab: BrowserTab) -> List<Text> {
   [1, 2, 3].map(line => tab.texts(css(".line:nth-of-type({line}) .placed")).join(" "))
 }
