@@ -1,6 +1,7 @@
 // What goes into the book of an exchange, whether it is read on the page or downloaded.
 import ./rules/exchange { Exchange, author }
 import ./rules/glossary { Entry, entries, meaning }
+import ./rules/lessons { Lesson }
 import ./rules/phrase { Image }
 import ./rules/poem { Poem }
 import ./rules/reading { images_in }
@@ -57,4 +58,12 @@ pub fn headwords(poems: [Poem]) -> List<Headword> {
   prove every at in 0..alphabetical.size { words[at].image == alphabetical[at] }
   prove every image in alphabetical { words.any(word => word.image == image) }
   words
+}
+
+pub const lessons_title = "What you learned of them"
+
+// Returns a lesson's line, as far as the link to its poem.
+pub fn lesson_text(lesson: Lesson) -> Text {
+  outcome = if lesson.is_given { "gave" } else { "missed" }
+  "After {lesson.after.name}, they hoped for {lesson.hope.name}. You {outcome} it in"
 }

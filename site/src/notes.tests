@@ -1,5 +1,7 @@
+import json
 import test_tabs { BrowserTab, css }
 import ./playing { hint, open_having_learned, open_midway, open_when_asked, send, write }
+import ./rules/keepsakes { Keepsakes }
 import ./rules/stranger { Stranger }
 
 with test_tabs
@@ -214,6 +216,26 @@ test "a learned hope is named, after a reload too, and a note says when a draft 
     write(tab, ungiving)
     expect not preview_of(tab).has("This is what they hope for.")
   }
+}
+
+test "what you learned of the nurse in one exchange is a clue again in the next" {
+  tab = open_having_learned(
+    ["moth fox sorrow", "moth heron comfort", "- - sorrow"],
+    closeness: 1,
+    stranger: :nurse,
+  )
+  expect hint(tab) == "They hope for sorrow."
+  send(tab, ["the water goes on", "the falls talk on in the dark", "colors in the spray"])
+  tab.click("Shelve it and walk home")
+  shelf =
+    Keepsakes.from_saved(tab.stored(:unsent, "waterfall") else panic("nothing was saved")).shelf
+
+  next = open_midway(["moth fox sorrow"], stranger: :nurse)
+  desk =
+    Keepsakes.from_saved(next.stored(:unsent, "waterfall") else panic("nothing was saved")).desk
+  next.store(:unsent, "waterfall", json.encode(Keepsakes { desk, shelf }))
+  next.reload()
+  expect next.is_visible("Your shelf") and hint(next) == nurses_sorrow
 }
 
 // The clockmaker hopes for promise after promise, and their invitation ends on that.

@@ -59,6 +59,15 @@ pub fn hint(tab: BrowserTab) -> Text {
   tab.texts(css(".letter em"))[0]
 }
 
+// Turns an open book to the page after its glossary, and reads what you learned, if anything.
+pub fn learned_lines(tab: BrowserTab) -> List<Text> {
+  tab.click("Glossary")
+  if tab.attribute("Next page", "aria-disabled") == "true" { return [] }
+  tab.click("Next page")
+  expect tab.texts(css(".pages h2")) == ["What you learned of them"]
+  tab.texts(css(".lessons p"))
+}
+
 pub fn draft_lines(tab: BrowserTab) -> List<Text> {
   [1, 2, 3].map(line => tab.texts(css(".line:nth-of-type({line}) .placed")).join(" "))
 }

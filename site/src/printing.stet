@@ -1,9 +1,12 @@
 // The book as one file of HTML, to keep, print or send to a friend.
 import markup
-import ./binding { Headword, book_title, footnote, headwords, poem_label }
+import ./binding {
+  Headword, book_title, footnote, headwords, lesson_text, lessons_title, poem_label,
+}
 import ./epilogue { ending_title, epilogue }
 import ./prose { beats_text }
 import ./rules/exchange { Exchange, author }
+import ./rules/lessons { lessons }
 
 const style: Html = embed "printing.html"
 
@@ -26,6 +29,7 @@ pub fn printed_book(exchange: Exchange) -> Html {
     {pages}
     {afterword(exchange)}
     <section><h2>A private glossary</h2><dl>{definitions}</dl></section>
+    {lessons_page(exchange)}
     </html>
     """
 }
@@ -51,11 +55,20 @@ fn afterword(exchange: Exchange) -> Html {
 fn definition(word: Headword) -> Html {
   var meanings = List<Html>()
   for at, entry in word.entries {
-    (tense, number) = (if at > 0 { "once " } else { "" }, entry.poem + 1)
-    meanings.push(
-      "<dd>{tense}<i>{entry.meaning.name}</i>, from <a href=\"#poem-{number}\">poem {number}</a></dd>"
-    )
+    tense = if at > 0 { "once " } else { "" }
+    meanings.push("<dd>{tense}<i>{entry.meaning.name}</i>, from {poem_link(entry.poem)}</dd>")
   }
 
   "<dt>{word.image.name}</dt>{meanings}"
 }
+
+fn lessons_page(exchange: Exchange) -> Html {
+  var lines = List<Html>()
+  for lesson in lessons(exchange) {
+    lines.push("<p>{lesson_text(lesson)} {poem_link(lesson.poem)}.</p>")
+  }
+
+  if lines.is_empty() { "" } else { "<section><h2>{lessons_title}</h2>{lines}</section>" }
+}
+
+fn poem_link(place: Int) -> Html { "<a href=\"#poem-{place + 1}\">poem {place + 1}</a>" }

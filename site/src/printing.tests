@@ -1,5 +1,6 @@
 import ./rules/games { sample_games }
 import ./rules/glossary { entries, images_for }
+import ./rules/lessons { lessons }
 import ./rules/phrase { Feeling, Image }
 import ./rules/samples { poem_on }
 
@@ -25,6 +26,21 @@ test "each link in a downloaded glossary leads to the poem that established its 
         expect page.replace("&#39;", "'").contains("<p>{lines.join("<br>")}</p>")
       }
     }
+  }
+}
+
+test "a download ends with what you learned, and each line links to its reply" {
+  for desks in sample_games() {
+    exchange = desks[desks.size - 1].exchange
+    book = printed_book(exchange).text()
+    page = part(book, "</dl></section>\n<section><h2>What you learned of them</h2>", "</section>")
+    lines = lessons(exchange).map(it => {
+      (outcome, number) = (if it.is_given { "gave" } else { "missed" }, it.poem + 1)
+      expect book.contains("<article id=\"poem-{number}\" class=\"by-you\">\n<h2>Poem {number} ")
+      "<p>After {it.after.name}, they hoped for {it.hope.name}. You {outcome} it in <a href=\"#poem-{number}\">poem {number}</a>.</p>"
+    })
+
+    expect page == lines.join("")
   }
 }
 

@@ -1,7 +1,8 @@
 // What the page keeps, when what it finds saved is damaged or from an earlier version.
 import json
 import test_tabs { BrowserTab, TabStorageArea, css, open_tab }
-import ./playing { draft_lines }
+import ./clues { clue }
+import ./playing { draft_lines, hint, learned_lines }
 import ./rules/games { play }
 
 // Returns three finished books, and then a desk with a draft on it, each as it is saved.
@@ -94,6 +95,37 @@ test "an old book whose place or hour was turned names the poem that proposed th
   tab.click("Glossary")
   tab.click("Previous page")
   expect tab.has_text(css(".afterword"), "But in poem {poem} the bell was longing and the pine was")
+}
+
+// The last version in which every stranger hoped alike saved this, so don't make it afresh. It is
+// the baker's third night, and poems 1 and 5 both end on sorrow.
+const old_desk: Str = embed "old_desk.json"
+
+test "an old save's books gain no page, and its exchange learns only from its next reply"
+    with test_tabs {
+  tab = open_tab("/")
+  tab.store(:unsent, "waterfall", old_shelf.replace(`{"shelf"`, `{"desk":` + old_desk + `,"shelf"`))
+  tab.reload()
+  tab.click("Your shelf")
+  for number in 1..=4 {
+    tab.click(css(".shelf li:nth-child({number}) button"))
+    expect learned_lines(tab) == []
+    tab.click("Close")
+  }
+
+  tab.click("Back to your poem")
+  expect tab.is_visible("The third night") and draft_lines(tab) == ["a paper lantern", "", ""]
+  expect tab.texts(css(".progress > *"))[..2]
+    == ["The moonbow 10 of 15", "It grows when you take up their images, and meet their hopes."]
+  expect hint(tab) == clue(:baker, :sorrow)
+
+  playing.send(tab, ["the falls talk on in the dark", "I will not vanish"])
+  tab.reload()
+  expect tab.texts(css(".progress h2")) == ["The moonbow 10 of 15"]
+  tab.click("The book so far")
+  expect learned_lines(tab) == ["After sorrow, they hoped for comfort. You missed it in poem 6."]
+  kept = read_saved(tab.stored(:unsent, "waterfall") else panic("nothing was saved"))
+  expect kept?.unread == [] and kept?.shelf == read_saved(old_shelf)?.shelf
 }
 
 test "a damaged exchange on the desk doesn't empty the shelf" with test_tabs {

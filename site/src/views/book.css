@@ -79,7 +79,9 @@ nav button { font-weight: 400 }
 .definition q { display: block; font-size: 0.88rem; line-height: 1.25; color: var(--faded-ink) }
 .definition i { color: var(--seal) }
 .definition .former, .former i { font-size: 0.85rem; color: var(--faded-ink) }
-.definition button { font: inherit; color: inherit }
+.definition button, .lessons button { font: inherit; color: inherit }
+
+.lessons p { font-size: 0.95rem; line-height: 1.3 }
 
 @media (prefers-reduced-motion: no-preference) {
   .page > * { animation: appear 0.5s }

@@ -1,18 +1,22 @@
 // An exchange bound as a small book, with a page for each poem and a glossary at the back.
 import icons { Icon }
 import widgets/dialog
-import ../binding { Headword, book_title, footnote, headwords, plain_words, poem_label }
+import ../binding {
+  Headword, book_title, footnote, headwords, lesson_text, lessons_title, plain_words, poem_label,
+}
 import ../epilogue { ending_title, epilogue }
 import ../prose { beats_text, night_title }
-import ../reader { Reading, glossary_spread }
+import ../reader { Reading, glossary_spread, last_spread }
 import ../rules/exchange { Exchange }
+import ../rules/lessons { lessons }
 import ../rules/poem { Poem }
 import ./glyph { Glyph }
 import ./verse { Verse }
 
 pub view Book(reading: Reading) {
   live exchange = reading.exchange
-  live last = glossary_spread(@exchange)
+  live glossary = glossary_spread(@exchange)
+  live last = last_spread(@exchange)
 
   // On a small screen the book scrolls, and would otherwise stay where the last page left it.
   task show_page {
@@ -34,8 +38,10 @@ pub view Book(reading: Reading) {
     <div class="pages" tabindex="-1" aria-live="polite">
       if reading.spread == 0 {
         <Cover exchange={@exchange}/>
-      } else if reading.spread == @last {
+      } else if reading.spread == @glossary {
         <Glossary poems={@exchange.poems}/>
+      } else if reading.spread > @glossary {
+        <Lessons exchange={@exchange}/>
       } else {
         <NightSpread key={reading.spread} reading={reading}/>
       }
@@ -58,7 +64,7 @@ pub view Book(reading: Reading) {
       >
         <Icon name={icons.chevron_right}/>
       </button>
-      <button class="ghost" on.click={reader.turn_to(@last)}>"Glossary"</button>
+      <button class="ghost" on.click={reader.turn_to(@glossary)}>"Glossary"</button>
       <button class="ghost" on.click={reader.download(@exchange)}>"Download"</button>
       <button class="ghost end" on.click={reader.close()}>"Close"</button>
     </nav>
@@ -133,12 +139,25 @@ view Definition(word: Headword, poems: List<Poem>) {
           if at > 0 { "once " }
           <i>{entry.meaning.name}</i>
           ", from "
-          <button class="link" on.click={reader.show_poem(entry.poem)}>
-            "poem {entry.poem + 1}"
-          </button>
+          <PoemLink place={entry.poem}/>
         </p>
         if at == 0 { <q>{plain_words(poems[entry.poem])}</q> }
       }
     </div>
   </div>
+}
+
+view Lessons(exchange: Exchange) {
+  <div class="spread light">
+    <div class="page lessons">
+      <h2>{lessons_title}</h2>
+      for lesson in lessons(exchange) {
+        <p>"{lesson_text(lesson)} " <PoemLink place={lesson.poem}/> "."</p>
+      }
+    </div>
+  </div>
+}
+
+view PoemLink(place: Int) {
+  <button class="link" on.click={reader.show_poem(place)}>"poem {place + 1}"</button>
 }

@@ -1,5 +1,6 @@
 import test_tabs { BrowserTab, css }
-import ../playing { draft_lines, open_midway, send, write }
+import ../playing { draft_lines, learned_lines, open_having_learned, open_midway, send, write }
+import ../rules/stranger { Stranger }
 
 with test_tabs
 
@@ -144,4 +145,88 @@ test "a meeting names the book, and its last page tells of it" {
   expect tab.texts(css(".label h2")) == ["The Bell and the Heron"]
   for _ in 0..4 { tab.click("Next page") }
   expect tab.has_text(css(".afterword"), "to the shallows where the heron stands")
+}
+
+test "the page after the glossary comes with the first hope that is learned" {
+  (stranger, line) = each(
+    (Stranger.baker, "After sorrow, they hoped for comfort. You gave it in poem 2."),
+    (Stranger.nurse, "After sorrow, they hoped for sorrow. You missed it in poem 2."),
+  )
+  tab = open_midway(["moth fox sorrow"], closeness: 4, stranger: stranger)
+  tab.click("The book so far")
+  expect learned_lines(tab) == []
+  tab.click("Download")
+  tab.click("Close")
+
+  send(tab, ["the moth dries its wings", "a heron in the shallows", "you are not alone"])
+  tab.click("The book so far")
+  expect tab.texts(css(".pages h2")) == ["A private glossary"]
+  expect learned_lines(tab) == [line]
+  tab.click("Download")
+  expect tab.downloads().map(it => it.text().contains("What you learned of them")) == [false, true]
+}
+
+const nurses_history: [Str] = [
+  "moth fox sorrow", "moth heron comfort", "- - wonder", "fox - -", "- - sorrow",
+]
+
+const nurses_lines: List<Text> = [
+  "After sorrow, they hoped for sorrow. You gave it in poem 6.",
+  "After wonder, they hoped for sorrow. You gave it in poem 4.",
+]
+
+fn open_after_second_try() -> BrowserTab {
+  tab = open_having_learned(nurses_history, stranger: :nurse)
+  send(tab, ["fox eyes in the ferns", "the falls talk on in the dark", "the water goes on"])
+  tab
+}
+
+test "each line of what you learned opens the book at its poem, and the arrow keys lead back" {
+  tab = open_after_second_try()
+  tab.click("The book so far")
+  expect learned_lines(tab) == nurses_lines
+  for (number, first_line) in [(6, "fox eyes in the ferns"), (4, "a fox stops to drink")] {
+    tab.click("poem {number}")
+    expect tab.texts(css(".marked .folio")) == ["Poem {number} · Yours"]
+    expect tab.texts(css(".marked .verse p"))[0] == first_line
+    for _ in 0..9 { tab.press("right") }
+  }
+
+  tab.press("left")
+  expect tab.texts(css(".pages h2")) == ["A private glossary"]
+}
+
+test "a finished book keeps its lines though the fox is turned, and the next exchange has none" {
+  tab = open_after_second_try()
+  while tab.count(css(".finale")) == 0 {
+    send(tab, ["a fox", "I am glad", "the falls talk on in the dark", "the water goes on"])
+  }
+
+  tab.click("Open the book")
+  lines = learned_lines(tab)
+  expect lines[..2] == nurses_lines
+  tab.click("Close")
+  tab.click("Shelve it and walk home")
+  tab.click("Lift the stone")
+  expect tab.is_visible("A slip of ruled paper is waiting under the stone.")
+  tab.click("The book so far")
+  expect learned_lines(tab) == []
+  tab.click("Close")
+
+  tab.click("Your shelf")
+  tab.click(css(".shelf li button"))
+  expect learned_lines(tab) == lines
+}
+
+test "all eight lines are in sight at once, on a phone and on a laptop" {
+  set_time_limit(120s)
+  (width, height) = each((390, 700), (1366, 768))
+  endings = ["wonder", "gladness", "sorrow", "comfort", "doubt", "apology", "longing", "promise"]
+  poems = endings.flat_map(feeling => ["- - {feeling}", "- - -"]) + ["- - sorrow"]
+  tab = open_having_learned(poems.map(it => it[..]))
+  tab.set_reduced_motion(true)
+  tab.resize(width, height)
+  tab.click("The book so far")
+  expect learned_lines(tab).size == 8
+  expect is_in_sight(tab, ".lessons") and not tab.overflows_horizontally(css(".book"))
 }
