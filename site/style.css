@@ -9,6 +9,8 @@
   --font-size: 17px;
   --radius: 6px;
   --verse-size: 1.3rem;
+  /* Phrases on one line are parted by at least two word spaces, even in a wide typeface. */
+  --phrase-gap: 0.8em;
 
   --secondary: light-dark(#f5eedc, #1a2547);
   --accent: light-dark(#f5eedc, #202c54);

@@ -7,6 +7,7 @@
   h2 { font-size: 0.7rem; font-weight: 400; letter-spacing: 0.14em; text-transform: uppercase; color: #6b6355 }
   article { margin: 1.5rem 0; padding: 0.5rem 1rem; break-inside: avoid }
   article p { margin: 0.3rem 0; font-size: 1.2rem }
+  .pause { word-spacing: 0.55em }
   .by-you { margin-left: 22% }
   :target { background: #f0cf7a66 }
   section { margin-top: 3rem; padding-top: 1.5rem; border-top: 1px solid #0002 }

@@ -7,6 +7,7 @@ import ./epilogue { ending_title, epilogue }
 import ./prose { beats_text }
 import ./rules/exchange { Exchange, author }
 import ./rules/lessons { lessons }
+import ./rules/phrase { Phrase }
 
 const style: Html = embed "printing.html"
 
@@ -39,10 +40,20 @@ fn poem_page(exchange: Exchange, place: Int) -> Html {
   """
     <article id="poem-{place + 1}" class="by-{author(place).name}">
     <h2>{poem_label(place)}</h2>
-    <p>{poem.line_text(0)}<br>{poem.line_text(1)}<br>{poem.line_text(2)}</p>
+    <p>{printed_line(poem.lines[0])}<br>{printed_line(poem.lines[1])}<br>{printed_line(poem.lines[2])}</p>
     <small>{footnote(exchange.poems, place)}</small>
     </article>
     """
+}
+
+fn printed_line(line: [Phrase]) -> Html {
+  var pieces = List<Html>()
+  for at, phrase in line {
+    if at > 0 { pieces.push(`<span class="pause"> </span>`) }
+    pieces.push("{phrase.text}")
+  }
+
+  "{pieces}"
 }
 
 fn afterword(exchange: Exchange) -> Html {

@@ -4,6 +4,8 @@ import ./rules/lessons { lessons }
 import ./rules/phrase { Feeling, Image }
 import ./rules/samples { poem_on }
 
+const pause = `<span class="pause"> </span>`
+
 // Returns what follows `start` in a text, up to the next `end`.
 fn part(text: Str, start: Str, end: Str) -> Text? { (try text.cut_text(start).1).cut_text(end).0 }
 
@@ -20,7 +22,7 @@ test "each link in a downloaded glossary leads to the poem that established its 
         expect part(meanings[at], "<i>", "</i>") == entry.meaning.name
         id = part(meanings[at], `href="#`, `"`) else panic("a meaning has no link")
         page = part(book, `<article id="` + id + `"`, "</article>") else panic("a link is broken")
-        lines = exchange.poems[entry.poem].lines.map(line => line.map(it => it.text).join(" "))
+        lines = exchange.poems[entry.poem].lines.map(line => line.map(it => it.text).join(pause))
         expect page.contains("Poem {entry.poem + 1} ")
         expect page.contains("{image.name}: {entry.meaning.name}")
         expect page.replace("&#39;", "'").contains("<p>{lines.join("<br>")}</p>")

@@ -47,7 +47,7 @@ test "the stranger doesn't repeat a phrase while there is a fresh one" {
     poems.push(set_down(poems, :haiku, [:scenery, :image(:fox), :scenery], edit rng))
   }
 
-  expect Set.of(poems.map(poem => poem.line_text(1))).size == 3
+  expect Set.of(poems.map(poem => poem.lines[1][0].text)).size == 3
 }
 
 test "a poem never pairs anything but what it set out to say" (

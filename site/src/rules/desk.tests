@@ -14,7 +14,7 @@ fn Desk.add_all(edit self, texts: [Str]) {
 }
 
 fn Desk.text(self) -> Text {
-  "{@draft.line_text(0)} / {@draft.line_text(1)} / {@draft.line_text(2)}"
+  @draft.lines.map(line => line.map(it => it.text).join(" ")).join(" / ")
 }
 
 test "phrases fill a line, and then go on to the next" {

@@ -52,7 +52,3 @@ pub fn Poem.plain_feelings(self) -> Int {
 }
 
 fn plain_in(line: Line) -> Int { line.count(phrase => phrase.subject is :feeling(_)) }
-
-pub fn Poem.line_text(self, line: LineNumber) -> Text {
-  @lines[line].map(phrase => phrase.text).join(" ")
-}

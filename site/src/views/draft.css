@@ -9,7 +9,7 @@ header button { min-height: 0; font-size: 0.8rem; line-height: 1; color: var(--f
   display: flex;
   flex-wrap: wrap;
   align-items: center;
-  column-gap: 0.45em;
+  column-gap: var(--phrase-gap);
   min-height: 2.5rem;
   font-size: var(--verse-size);
   box-shadow: 0 1px #26263722;
