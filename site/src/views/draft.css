@@ -46,8 +46,11 @@ header button { min-height: 0; font-size: 0.8rem; line-height: 1; color: var(--f
 
 .drop.filled { border-color: var(--image-ink); background: var(--image-ink) }
 
-/* On a phone, the draft stays in sight while you scroll through the tray. */
-@media (max-width: 720px) and (min-height: 600px) {
-  .slip { position: sticky; top: 0; z-index: 1 }
+/* On a phone, the draft stays in sight above the tray, even if the browser's bars take some room. */
+@media (max-width: 720px) and (min-height: 450px) {
+  .slip { position: sticky; top: 0; z-index: 1; padding-block: 0.5rem }
+  .slip h2 { margin-bottom: 0 }
+  .line, .measure { min-height: 2.1rem }
+  .placed { padding-bottom: 0.3rem }
   .margin { min-height: 4.1em }
 }

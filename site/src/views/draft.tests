@@ -148,3 +148,61 @@ test "phrases that share a line are two word spaces apart, with nothing put betw
   expect book.contains(`<p>white plum<span class="pause"> </span>a young fox<br>`)
   expect book.contains(`.pause { word-spacing: 0.55em }`)
 }
+
+fn open_on_phone(height: Int) -> BrowserTab {
+  tab = open_midway(["moth fox sorrow"])
+  tab.set_reduced_motion(true)
+  tab.resize(390, height)
+  write(tab, ["white plum", "a young fox"])
+  tab
+}
+
+// Scrolls until the tray's last phrase is just above the foot of the window.
+fn scroll_to_last_phrase(tab: BrowserTab, height: Int) {
+  last = tab.bounding_box(css(".phrase:last-child"))
+  tab.scroll_by(css(".draft .slip"), 0.0, last.y + last.height + 2.0 - F64(height))
+}
+
+// Whether all of these elements are in the window, between its foot and `top`.
+fn are_in_sight(tab: BrowserTab, selector: Str, top: F64, height: Int) -> Bool {
+  tab.bounding_boxes(css(selector)).all(box => box.y >= top and box.y + box.height <= F64(height))
+}
+
+fn foot_of_draft(tab: BrowserTab) -> F64 {
+  slip = tab.bounding_box(css(".draft .slip"))
+  slip.y + slip.height
+}
+
+test "on a phone, the last of the small words lands in sight, with or without the browser's bars" {
+  set_time_limit(120s)
+  height = each(700, 540)
+  tab = open_on_phone(height)
+  tab.click(css("[role=tab]:last-child"))
+  scroll_to_last_phrase(tab, height)
+  expect are_in_sight(tab, ".phrase:last-child", foot_of_draft(tab), height)
+
+  tab.click(css(".phrase:last-child"))
+  expect draft_lines(tab) == ["white plum a young fox", "a pale bow over the pool", ""]
+  expect are_in_sight(tab, ".line", 0.0, height)
+}
+
+test "at 390 by 700, the three lines, every tab and all of a tab's phrases are in sight at once" {
+  set_time_limit(120s)
+  tab = open_on_phone(700)
+  for number in 1..=tab.count(css("[role=tab]")) {
+    tab.click(css("[role=tab]:nth-child({number})"))
+    scroll_to_last_phrase(tab, 700)
+    expect are_in_sight(tab, ".line", 0.0, 700)
+    expect are_in_sight(tab, ".tray button", foot_of_draft(tab), 700)
+  }
+}
+
+test "on a phone, the draft doesn't hide the tab that the keyboard goes to" {
+  set_time_limit(120s)
+  tab = open_on_phone(540)
+  tab.click(css("[role=tab]:last-child"))
+  scroll_to_last_phrase(tab, 540)
+  tab.press("home")
+  expect tab.is_focused(css("[role=tab]:first-child"))
+  expect are_in_sight(tab, "[role=tab]:first-child", foot_of_draft(tab), 540)
+}

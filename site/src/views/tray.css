@@ -76,7 +76,15 @@
   .tray :global([role="tab"]) { font-size: 0.8rem }
 }
 
+/* At 390 by 700, the tabs and all of a subject's phrases fit beneath the draft. */
 @media (max-width: 720px) {
-  .tray :global([role="tablist"]) { grid-template-columns: repeat(5, minmax(0, 1fr)) }
-  .tray :global([role="tab"]) { min-height: 2.3rem }
+  .tray :global([role="tablist"]) { grid-template-columns: repeat(5, minmax(0, 1fr)); padding-bottom: 0.3rem }
+  .tray :global([role="tabpanel"]) { padding-top: 0.4rem }
+  .tray :global([role="tab"]) { min-height: 2.1rem; padding-block: 0.15rem }
+  .image :global(.drawing) { width: 1.6rem; height: 1.6rem }
+  .phrases { gap: 0.3rem }
+  .phrase { gap: 0.3rem; padding-inline: 0.5rem; font-size: 0.92rem }
+
+  /* Whatever takes the focus is scrolled clear of the draft. */
+  .tray :global(button) { scroll-margin-top: 10rem }
 }
