@@ -3,7 +3,7 @@ import ./clues { clue }
 import ./rules/closeness { first_closeness, gives_hope, hope, reception, whole_bow }
 import ./rules/exchange { Exchange }
 import ./rules/glossary { entries, gives, images_for, meaning }
-import ./rules/lessons { learned_hope }
+import ./rules/lessons { has_learned, learned_hope }
 import ./rules/phrase { Image }
 import ./rules/poem { Poem }
 import ./rules/reading { Stance, image_saying, images_in, message, says }
@@ -56,6 +56,15 @@ pub fn what_they_say(exchange: Exchange) -> Text {
 
 // The Hint names a hope once you have learned it, and until then is only a clue.
 pub fn what_they_hope(exchange: Exchange) -> Text {
+  claim if exchange.latest_message() is :feeling(theirs) {
+    if has_learned(exchange, theirs) {
+      hope(exchange.stranger, exchange.poems) is some(hoped)
+        and result == "They hope for {hoped.name}."
+    } else {
+      result == clue(exchange.stranger, theirs)
+    }
+  }
+
   if learned_hope(exchange) is some(hoped) { return "They hope for {hoped.name}." }
   match exchange.latest_message() {
     :feeling(theirs) => clue(exchange.stranger, theirs)
@@ -68,6 +77,13 @@ const as_hoped = "This is what they hope for."
 
 // Says how the stranger would read a draft, one finding to a sentence.
 pub fn preview(exchange: Exchange, draft: Poem) -> List<Text> {
+  // That note is true, and comes only for a hope that you have learned.
+  claim result.has(as_hoped)
+    == (exchange.latest_message() is :feeling(theirs)
+      and has_learned(exchange, theirs)
+      and hope(exchange.stranger, exchange.poems) is some(hoped)
+      and gives_hope(exchange.poems, draft, hoped))
+
   if draft == Poem {} {
     return [
       "Pick phrases from the tray below. Echo one of their images by using it, turn it by putting a new feeling after it, or ignore it and bring your own.",

@@ -54,6 +54,23 @@ pub table hope_after(stranger: Stranger, theirs: Feeling) -> Feeling? {
 // Returns what they hope for in a reply to the last of these poems.
 pub fn hope(stranger: Stranger, poems: [Poem]) -> Feeling? {
   proved require not poems.is_empty()
+  spec before = poems[..poems.size - 1]
+  spec letter = poems[poems.size - 1]
+  claim if message(before, letter) is :invitation(_, _) {
+    result == Feeling.promise
+  } else {
+    every theirs: Feeling {
+      if ends_on(before, letter, theirs) and not says(before, letter, :parting) {
+        result is not none and result == hope_after(stranger, theirs)
+      }
+    }
+  }
+
+  // Every hope can be given, and giving it never stings.
+  claim result != Feeling.parting
+  claim every theirs: Feeling {
+    if ends_on(before, letter, theirs) and result is some(hoped) { not stings(theirs, hoped) }
+  }
 
   match message(poems[..poems.size - 1], poems[poems.size - 1]) {
     :feeling(theirs) => hope_after(stranger, theirs)

@@ -59,6 +59,7 @@ pub fn Exchange.new(stranger: Stranger, pattern: Pattern, seed: u32) -> Exchange
   claim result.pattern == pattern and result.poems.size == 1 and result.ending is none
   claim result.closeness == 4 and result.stranger == stranger and result.seed == seed
   claim not says([], result.poems[0], :parting)
+  claim result.teaches_from is none
 
   var rng = random.stream(seed, 0)
   first = compose([], pattern, confidences(stranger)[0], none, edit rng)
@@ -112,6 +113,9 @@ pub fn Exchange.reply(edit self, poem: Poem) {
 
   // What was written stays written.
   claim if succeeds { @poems == old @poems + [poem, @latest()] }
+
+  // The first reply under these rules is marked, and the mark never moves.
+  claim if succeeds { @teaches_from == (old @teaches_from else old @poems.size) }
 
   // The stranger reads your poem by the history of its images, and answers that. In a farewell,
   // sorrow takes the place of promise.
