@@ -1,6 +1,8 @@
 import json
 import test_tabs { BrowserTab, css }
-import ./playing { hint, open_having_learned, open_midway, open_when_asked, send, write }
+import ./playing {
+  hint, learned_lines, open_having_learned, open_midway, open_when_asked, send, write,
+}
 import ./rules/keepsakes { Keepsakes }
 import ./rules/stranger { Stranger }
 
@@ -245,4 +247,12 @@ test "their invitation has its own Hint and never brings that note, whatever has
   expect hint(tab) == "To say yes, end your poem on promise, and don't say parting."
   write(tab, ["the pine leans closer"])
   expect preview_of(tab) == ["The pine says promise.", "This says yes."]
+}
+
+test "a save edited so that they hope for nothing still plays, and teaches nothing" {
+  tab = open_having_learned([each("- - -", "moth fox parting")], closeness: 9)
+  send(tab, comforting)
+  expect not tab.has_text(css(".progress"), "They had hoped") and tab.is_visible("The second night")
+  tab.click("The book so far")
+  expect learned_lines(tab) == []
 }

@@ -2,8 +2,8 @@
 import ./closeness { gives_hope, hope_after }
 import ./exchange { Exchange, author }
 import ./phrase { Feeling }
-import ./reading { ends_on, message, says }
 import ./poem { Poem }
+import ./reading { ends_on, message, says }
 
 must only panic explicitly
 
@@ -92,11 +92,10 @@ fn lesson_at(exchange: Exchange, place: Size) -> Lesson? {
 pub fn lessons(exchange: Exchange) -> List<Lesson> {
   // Each lesson is true of the poem that it points to, and none is left out.
   claim every lesson in result { is_true(exchange, lesson) }
+  claim every lesson in result { names_first(exchange, lesson, exchange.poems.size) }
   claim every after: Feeling {
     result.any(it => it.after == after) == has_learned(exchange, after)
   }
-
-  claim every lesson in result { names_first(exchange, lesson, exchange.poems.size) }
 
   // Each was learned before those that follow it, so none is listed twice.
   claim is_in_order(exchange, result)
