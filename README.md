@@ -1,6 +1,6 @@
 # Poems Left at the Waterfall
 
-Court a stranger through three-line poems left under a stone. An image that is set beside a feeling comes to mean that feeling between you, so later poems say more with less. Within nine nights, one of you may propose a meeting without ever saying so. Either way, the exchange is bound as a small book with a private glossary.
+Court a stranger through three-line poems left under a stone. An image that is set beside a feeling comes to mean that feeling between you, so later poems say more with less. Each stranger hopes for different things, which you have to learn. Within nine nights, one of you may propose a meeting without ever saying so. Either way, the exchange is bound as a small book with a private glossary.
 
 It is a page of HTML and SVG, written in Stet. Stet's pages are experimental, and this one has been tried only in Chromium.
 
@@ -51,7 +51,9 @@ These hold for every call that returns:
 - **A plain feeling settles on the nearest image before it, or else on the first one after it,** however the phrases fall into lines. The stranger's goodbye may have two plain feelings, and then only the first settles.
 - **The stranger reads images by their history, and answers that meaning.** An image means the feeling most lately set beside it in this exchange. Unless your poem is an invitation or a goodbye, they hear the feeling that it ends on, and no other. Their poem says the answer to what was heard, and never in plain words if that answer already has an image.
 - **Each glossary entry points to the poem that established it.** That poem gave the image a meaning that it didn't have just before. No such poem is left out or listed twice, the entries are in order, and an image's latest entry is how it will be read.
-- **The moonbow** starts at 4, and moves by the sums above. A meeting makes it whole.
+- **The moonbow** starts at 4, and moves by the sums above. A meeting makes it whole, and otherwise only a reply that gives their hope makes it grow.
+- **What you have learned** has one lesson for each feeling that you have replied to, in the order learned. That leaves out replies to an invitation, one that brings a meeting, and those in an earlier save. Each lesson names this stranger's hope, and points to the first reply that gave it, or if none did, to the first that missed it. That reply is read by the poems up to it, and by no later one. Putting a lesson into words is only tested.
+- **The Hint and the note.** Invitations aside, the Hint names the hope if you have learned it, and is otherwise this stranger's clue. "This is what they hope for." comes exactly when you have learned the hope and the draft gives it, and never for their invitation. That the clues, the other notes and the caption give nothing more away is only tested.
 - **A meeting** comes in just two ways. Your invitation is accepted exactly when the moonbow is whole. The stranger's is accepted exactly when your reply is an invitation too, or ends on promise and doesn't say parting. No meeting comes from a reply that says parting. They never ask before the moonbow is whole. The place and the hour are those of the latest invitation. They accept yours by saying it back, and their last poem never proposes another place or hour, or changes what either image means.
 - **An ending names a poem** exactly when the image of the place or the hour has another meaning by the end. That poem proposed them, and in it they meant promise and longing. This leaves out a save that was edited to have a meeting that no poem proposed.
 - **A meeting that is out of reach never comes.** Before the ninth night, the caption says that the moonbow can't be whole exactly when the sum above is under 15. On the ninth, it says "too late" only if the whole bow or one of the two images is lacking, and no reply brings a meeting without them.
@@ -61,9 +63,9 @@ These hold for every call that returns:
 
 ### Where the proofs stop
 
-They take four tables as they are: where each mood begins, which answer goes with which feeling and mood, what the stranger hopes for, and what stings. Tests cover those. Of the answers, it's proved only that none is parting, that sorrow and apology are comforted, that a wary stranger never answers with longing or promise, and that an invitation gets a promise only from one who is close.
+They take five tables as they are: where each mood begins, which answer goes with which feeling and mood, what each stranger hopes for, their clues, and what stings. Tests cover those. Of the hopes, it's proved only that a poem which ends on a feeling and doesn't say parting has one, that an invitation's is promise, and that none is parting or stings. Of the answers, it's proved only that none is parting, that sorrow and apology are comforted, that a wary stranger never answers with longing or promise, and that an invitation gets a promise only from one who is close.
 
-Outside rules/, the only claims are about the book's list of glossary entries, when the caption gives up on a meeting, and which poem an ending names. The sentences' wording is only tested, and so is naming the latest of several invitations. No claim says which rule a button calls, or what a view draws.
+Outside rules/, the only claims are about the book's list of glossary entries, the Hint, the note about their hope, when the caption gives up on a meeting, and which poem an ending names. The sentences' wording is only tested, and so is naming the latest of several invitations. No claim says which rule a button calls, or what a view draws.
 
 ### Checked at run time
 
@@ -76,26 +78,28 @@ The check reads the stranger's last poem, so a change to how poems are read is a
 ### Only tested
 
 - The stored counts match the words, by a separate count of their spelling, and there is always a phrase and an image for the stranger to use.
-- Which images the stranger picks, what they add of their own, the night on which they ask, and that a thoughtful player reaches a meeting.
+- Which images the stranger picks, what they add of their own, the night on which they ask, and that a player who echoes them and gives every hope reaches a meeting, with each stranger and pattern from 100 beginnings.
+- That the 24 clues differ, and name no feeling or trade. No test can say whether they are fair.
 - All that the page shows, including the notes, the book, its links and the download. The page tests play a whole game, share a draft between two tabs, load damaged and earlier saves, read the shelf during a night, and follow the glossary's links on small screens.
-- That books which ended under earlier rules open as they were, by the four in old_shelf.json.
+- That books which ended under earlier rules open as they were, by the four in old_shelf.json, and that an exchange under way carries on, by old_desk.json.
+- The gap between phrases, and that the poem and the tray fit a phone together, both in the typeface that the tests' Chromium has. A wider one may need some scrolling, and your lines still stay in sight. The download's gap was measured only by hand.
 - That a double click takes back one phrase, and two separate presses take back two. A finger's double tap has only been tried by hand.
 - That poems outlast a killed browser, by test/killed_browser.py, which `stet test --scripts` runs.
 
-The tests also play generated games, and 180 fixed ones that reach every ending, with several phrases to a line. They compare each night with a plain model of "How to play", in rules/model.tests. In the fixed games, they compare what the notes foretold with what happened, and follow each link in the downloaded glossary.
+The tests also play generated games, and 180 fixed ones that reach every ending, with several phrases to a line. They compare each night with a plain model of "How to play", in rules/model.tests. In the fixed games, they compare what the notes foretold with what happened, and follow each link in the downloaded glossary and in what you learned.
 
 ## The code
 
 | In site/src | What it has |
 |-|-|
-| rules/ | The phrases, the glossary, reading, the stranger and the exchange, with no vars or views |
+| rules/ | The phrases, the glossary, reading, the stranger, the exchange and its lessons, with no vars or views |
 | walk.stet, reader.stet | The state: what is saved, and which book is open |
-| prose.stet, notes.stet, epilogue.stet | The words around the poems |
+| prose.stet, notes.stet, clues.stet, epilogue.stet | The words around the poems |
 | binding.stet, printing.stet | What goes in a book, and the file that is downloaded |
 | views/ | The screens and the picture, each with its styles |
 
 The page uses Stet's look, tabs, dialogs and icons. It leaves out these parts:
 
 - extra/sortable, since a line holds only a few phrases, and most drags between lines would break the pattern.
-- extra/data_table, since the glossary is a page of a book, with at most ten images and nothing to sort.
+- extra/data_table, since the glossary and what you learned are pages of a book, with at most ten entries and nothing to sort.
 - Tooltips and toasts, since meanings and warnings have to stay in sight while you write.
