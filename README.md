@@ -13,6 +13,7 @@ It is a page of HTML and SVG, written in Stet. Stet's pages are experimental, an
 
 Choose a pattern and lift the stone. Pick phrases from the tray until each line has its syllables, and press a phrase in your poem to take it back. A double click takes back only the one that it was aimed at. The notes under your poem say how it will be read. Phrases that share a line are parted by at least two word spaces, and on a phone your three lines stay in sight while you pick.
 
+- **Swapping.** "Swap first and last" is shown beside "Clear", and makes those two lines of your draft change places, even if it is unfinished or one of them is empty. You are then working on the first line that has room. The button is dimmed, and a press changes nothing, if the two lines are the same, as when both are empty, or if one wouldn't fit in the other's place. That happens only in a katauta, 5–7–7, once its last line has more than five syllables.
 - **Meanings.** A plain feeling settles on the nearest image before it, or else on the first one after it. The image keeps that meaning until either of you sets another feeling beside it. A reply may say only one feeling plainly.
 - **Their images.** Echo one by using it, turn it by giving it a new feeling, or ignore it.
 - **Their answer.** The stranger answers the feeling that your poem ends on, more warmly as the moonbow grows. If that answer already has an image, they use the image alone, and may add something of their own. In a farewell, an answer that would have been promise is sorrow.
@@ -30,6 +31,10 @@ The exchange, your draft and your shelf of books are kept in this browser, even 
 
 ## The rules that it keeps
 
+### An open question
+
+Should a finished katauta have some way to swap? Its last line has seven syllables and its first has room for five, so a swap would have to run over or lose a phrase. Neither may happen, so the button is dimmed.
+
 ### Settled
 
 These are meant to be as they are:
@@ -39,6 +44,8 @@ These are meant to be as they are:
 - A wordless reply that says parting is a goodbye, even if it ends on promise.
 - Farewells keep their order, and giving what was hoped for forgives every sting but parting.
 - Invitations aside, the page never tells you a hope that you haven't learned in this exchange, or whether a draft gives it. A shelved book still shows what you learned in that book, even during a night with the same stranger.
+- A farewell teaches, and so does an invitation of yours that comes too soon. The page of what you learned has no button of its own.
+- A swap never adds, loses or alters a phrase, and swapping again brings back the same draft. A swapped draft is read as if you had written it in that order. No poem that has been left changes, and nothing that you have learned.
 - Each line of "What you learned of them" is true of the poem that it points to, as that poem was read then.
 - A save that loaded before still loads, with the same poems, glossary and outcome, even if today's rules wouldn't end it that way. So rules about endings are claims on `Exchange.reply`, and not on the saved type.
 
