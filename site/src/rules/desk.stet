@@ -104,6 +104,48 @@ pub fn Desk.take_back(edit self, line: LineNumber, at: Int) {
 
 pub fn Desk.choose_line(edit self, line: LineNumber) { @line = line }
 
+// A katauta's last line is longer than its first, and so may not fit there.
+pub fn Desk.can_swap(self) -> Bool {
+  claim result
+    == (@draft.lines[0] != @draft.lines[2]
+      and (@exchange.pattern != :katauta or syllables(@draft.lines[2]) <= 5))
+
+  @draft.lines[0] != @draft.lines[2]
+    and syllables(@draft.lines[0]) <= @exchange.pattern.beats[2]
+    and syllables(@draft.lines[2]) <= @exchange.pattern.beats[0]
+}
+
+// Makes the first and last lines change places.
+pub fn Desk.swap(edit self) {
+  claim if old @can_swap() {
+    every line in 0..3 { @draft.lines[line] == old @draft.lines[2 - line] }
+  } else {
+    identical(self, old self)
+  }
+
+  // You go on with the first line that has room, if any has.
+  claim if old @can_swap() and not @is_finished() {
+    @room(@line) > 0 and every line in 0..@line { @room(line) == 0 }
+  }
+
+  // No phrase is added, lost or altered.
+  claim is_permutation(@draft.phrases(), old @draft.phrases())
+
+  if not @can_swap() { return }
+  @draft.lines.swap(0, 2)
+  @line = 0
+  @line = @line_with_room(1) else 0
+}
+
+pub proof fn swapping_again_undoes_it(desk: Desk) {
+  claim swapped(swapped(desk)).draft == desk.draft
+}
+
+fn swapped(take desk: Desk) -> Desk {
+  desk.swap()
+  desk
+}
+
 pub fn Desk.clear(edit self) {
   @draft = Poem {}
   @line = 0

@@ -57,12 +57,45 @@ test "a saved draft or reply with two plain feelings can't be read" {
   }
 }
 
-type Step = add(Subject, u8) | take_back(LineNumber, u8) | choose(LineNumber) | send
+fn desk_with(pattern: Pattern, lines: [List<Text>]) -> Desk {
+  var desk = fresh_desk(pattern: pattern)
+  for line in 0..3 {
+    desk.choose_line(line)
+    for text in lines[line] { desk.add(phrase(text)) }
+  }
 
-test "any draft can be finished with small words, and sent just once" (
-  pattern: Pattern,
-  steps: List<Step>,
-) {
+  desk
+}
+
+test "after a swap, you are working on the first line that has room" {
+  (five, seven) = ("the water goes on", "a pale bow over the pool")
+  for (desk, line) in [
+    (desk_with(:haiku, [[five], [], ["a fox"]]), 0),
+    (desk_with(:haiku, [["a fox"], [], [five]]), 1),
+    (desk_with(:haiku, [["a fox"], [seven], [five]]), 2),
+    (desk_with(:katauta, [["a fox stops to drink"], [seven], [five]]), 2),
+  ] {
+    expect swapped(desk).line == line
+  }
+}
+
+test "a katauta swaps only while its last line would fit in its first" {
+  var desk = desk_with(:katauta, [["a fox", "at dusk"], [], ["the water goes on"]])
+  expect swapped(desk).text() == "the water goes on /  / a fox at dusk"
+  for _ in 0..2 {
+    desk.add(phrase("still"))
+    expect not desk.can_swap() and swapped(desk) == desk
+  }
+}
+
+test "two lines that are the same can't be swapped, and you stay on your line" {
+  desk = desk_with(:haiku, [["a fox"], [], ["a fox"]])
+  expect desk.line == 2 and not desk.can_swap() and swapped(desk) == desk
+}
+
+type Step = add(Subject, u8) | take_back(LineNumber, u8) | choose(LineNumber) | swap | send
+
+fn desk_after(pattern: Pattern, steps: [Step]) -> Desk {
   var desk = fresh_desk(pattern: pattern)
   for step in steps {
     match step {
@@ -72,10 +105,37 @@ test "any draft can be finished with small words, and sent just once" (
       }
       :take_back(line, at) => desk.take_back(line, at)
       :choose(line) => desk.choose_line(line)
+      :swap => desk.swap()
       :send => desk.send()
     }
   }
 
+  desk
+}
+
+test "a swapped draft is the one that you would have written in that order" (
+  pattern: Pattern,
+  steps: List<Step>,
+) {
+  desk = desk_after(pattern, steps)
+  var written = Desk(desk.exchange)
+  for line in 0..3 {
+    written.choose_line(line)
+    for each_phrase in desk.draft.lines[2 - line] { written.add(each_phrase) }
+  }
+
+  // If the last line doesn't fit in the first, it can't be written there either.
+  fits = written.draft.lines[0] == desk.draft.lines[2]
+  expect swapped(desk).draft == if fits { written.draft } else { desk.draft }
+  expect desk.can_swap() == (swapped(desk) != desk)
+  expect swapped(swapped(desk)).draft == desk.draft and swapped(desk).exchange == desk.exchange
+}
+
+test "any draft can be finished with small words, and sent just once" (
+  pattern: Pattern,
+  steps: List<Step>,
+) {
+  var desk = desk_after(pattern, steps)
   if desk.exchange.ending is not none { return }
   expect desk.draft.subjects().count(it => it is :feeling(_)) <= 1
   while desk.can_add(phrase("still")) { desk.add(phrase("still")) }
