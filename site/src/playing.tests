@@ -2,12 +2,13 @@
 import json
 import test_tabs { BrowserTab, css, open_tab }
 import ./rules/phrasebook { all_subjects }
-import ./rules/samples { haiku, phrase_named }
+import ./rules/samples { haiku, phrase_named, quoted }
 import ./rules/stranger { Stranger }
 
 // Saves an exchange of haiku, whose other fields are in `rest` as JSON, and reloads the page.
+// Each poem is given by its words, as for `quoted`, or by its subjects, as for `haiku`.
 pub fn load(tab: BrowserTab, history: [Str], rest: Str, stranger: Stranger = :baker) {
-  poems = json.encode(history.map(names => haiku(names)))
+  poems = json.encode(history.map(it => if it.contains(" / ") { quoted(it) } else { haiku(it) }))
   exchange =
     `{"pattern":"haiku","seed":7,"poems":` + "{poems},\"stranger\":\"{stranger.name}\",{rest}\}"
   tab.store(:unsent, "waterfall", `{"desk":{"exchange":` + exchange + "\}\}")

@@ -34,6 +34,10 @@ pub fn choose_line(line: LineNumber) {
   @saved.change(it => if edit it.desk is some(desk) { desk.choose_line(line) })
 }
 
+pub fn swap() {
+  @saved.change(it => if edit it.desk is some(desk) { desk.swap() })
+}
+
 pub fn clear() {
   @saved.change(it => if edit it.desk is some(desk) { desk.clear() })
 }

@@ -1,6 +1,7 @@
 .draft { display: contents }
 .slip { outline: none }
-header { display: flex; align-items: start; justify-content: space-between }
+header { display: flex; align-items: start; gap: 1rem }
+header h2 { flex: 1 }
 header button { min-height: 0; font-size: 0.8rem; line-height: 1; color: var(--faded-ink) }
 
 .margin p:last-child { color: var(--moonlight) }

@@ -12,6 +12,10 @@ pub view Draft(desk: Desk) {
       <header>
         <h2>{poem_label(desk.exchange.poems.size)}</h2>
         if desk.draft != Poem {} {
+          // Like a phrase in the tray, it stays focusable while it is dimmed.
+          <button class="link" aria-disabled={not desk.can_swap()} on.click={walk.swap()}>
+            "Swap first and last"
+          </button>
           <button class="link" on.click={walk.clear()}>"Clear"</button>
         }
       </header>
