@@ -197,6 +197,33 @@ test "at 390 by 700, the three lines, every tab and all of a tab's phrases are i
   }
 }
 
+// The footer is pinned to the foot of the window once a draft is full, and hides what is under it.
+test "at 390 by 700, they are in sight with a full draft too, above the button that leaves it" {
+  set_time_limit(120s)
+  tab = open_on_phone(700)
+  write(tab, ["the falls talk on in the dark", "the water goes on"])
+  foot = 700 - tab.bounding_box(css(".evening > footer")).height.ceil().to_int_clamped(0, 700)
+  for number in 1..=tab.count(css("[role=tab]")) {
+    tab.click(css("[role=tab]:nth-child({number})"))
+    scroll_to_last_phrase(tab, foot)
+    expect are_in_sight(tab, ".line", 0.0, foot) and are_in_sight(tab, ".primary", 0.0, 700)
+    expect are_in_sight(tab, ".tray button", foot_of_draft(tab), foot)
+  }
+}
+
+test "at 390 by 700, the longest label and both buttons share one row without touching" {
+  set_time_limit(120s)
+  tab = open_midway(List.filled(17, "moth fox sorrow"[..]))
+  tab.set_reduced_motion(true)
+  tab.resize(390, 700)
+  write(tab, ["white plum", "a young fox", "the falls talk on in the dark", "the water goes on"])
+  expect tab.texts(css(".draft header > *")) == ["Poem 18 · Yours", "Swap first and last", "Clear"]
+  row = tab.bounding_boxes(css(".draft header > *"))
+  expect row.all(box => box.y == row[0].y and box.height < 20.0)
+  for at in 1..row.size { expect row[at].x >= row[at - 1].x + row[at - 1].width + 8.0 }
+  expect not tab.overflows_horizontally(css(".draft header"))
+}
+
 test "on a phone, the draft doesn't hide the tab that the keyboard goes to" {
   set_time_limit(120s)
   tab = open_on_phone(540)

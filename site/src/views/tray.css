@@ -85,6 +85,9 @@
   .phrases { gap: 0.3rem }
   .phrase { gap: 0.3rem; padding-inline: 0.5rem; font-size: 0.92rem }
 
+  /* A full draft takes no more phrases, so they make room for the button that leaves it. */
+  .spent .phrase { min-height: 1.6rem; padding-block: 0 }
+
   /* Whatever takes the focus is scrolled clear of the draft. */
   .tray :global(button) { scroll-margin-top: 10rem }
 }

@@ -20,7 +20,7 @@ pub view Tray(desk: Desk, edit subject: Subject) {
       view label(each) { <SubjectLabel desk={desk} subject={each}/> }
     </tabs.Tabs>
     <tabs.Panel id="subjects">
-      <div class="phrases">
+      <div class="phrases" class.spent={desk.is_finished()}>
         for phrase in phrases_about(@subject) key phrase.text {
           <PhraseButton phrase={phrase} can_add={desk.can_add(phrase)}/>
         }
