@@ -2,7 +2,7 @@
 
 /* The desk hangs from a fixed height, so that it stays still while its notes grow and shrink. */
 @media (min-width: 1021px) {
-  .evening { min-height: calc(100dvh - 2.2rem); padding-top: max(0px, 50dvh - 23rem) }
+  .evening { min-height: calc(100dvh - 2.2rem); padding-top: max(0px, 50dvh - 24rem) }
 }
 
 header { display: flex; flex-wrap: wrap; align-items: start; justify-content: space-between; gap: 0.5rem 1rem }
@@ -18,10 +18,23 @@ hgroup p { margin: 0; font-style: italic; color: var(--dim) }
   gap: 0.7rem 1.3rem;
 }
 
-footer { display: flex; flex-wrap: wrap; align-items: center; justify-content: space-between; gap: 0.6rem }
+/* The button that leaves a poem is always in sight, but on a narrow screen only once it is ready. */
+footer {
+  position: sticky;
+  bottom: 0;
+  display: flex;
+  flex-wrap: wrap;
+  align-items: center;
+  justify-content: space-between;
+  gap: 0.6rem;
+  padding-block: 0.5rem;
+  margin-block: -0.5rem;
+  background: var(--night);
+}
 
-/* Once a poem is ready, the button that leaves it is always in sight. */
-footer:has(.primary:enabled) { position: sticky; bottom: 0; padding-block: 0.5rem; margin-block: -0.5rem; background: var(--night) }
+@media (max-width: 1020px) {
+  footer:has(.primary:disabled) { position: static }
+}
 
 footer .ghost { font-weight: 400; color: var(--dim) }
 footer .primary { padding: 0.6rem 1.3rem; font-size: 1.05rem }

@@ -70,6 +70,9 @@
 
 .phrase[aria-disabled="true"] small { color: inherit }
 
+/* Whatever takes the focus is scrolled clear of the button that leaves a poem. */
+.tray :global(button) { scroll-margin-bottom: 4rem }
+
 .obstacle { min-height: 1.5em; margin: 0.3rem 0 0; font-size: 0.88rem; color: var(--dim) }
 
 @media (max-width: 1200px) {
