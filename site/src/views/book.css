@@ -101,6 +101,9 @@ nav button { font-weight: 400 }
   .page { padding: 1rem }
   nav .ghost { padding-inline: 0.5rem }
   .poem { grid-template-rows: auto 1fr auto; border-bottom: 1px solid #0002 }
+
+  /* The glossary runs on as one list, and any spare room comes after it. */
+  .spread:has(.continued) { align-content: start }
   .page:has(+ .continued) { padding-bottom: 0.7rem }
   .continued { padding-top: 0 }
 }

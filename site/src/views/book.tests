@@ -91,6 +91,18 @@ test "on any screen, a page opens at its top, and a glossary entry at its poem" 
   }
 }
 
+test "on a phone, the glossary's entries are evenly spaced across the join of its pages" {
+  set_time_limit(120s)
+  count = each(3, 4, 7)
+  tab = open_midway(long_history[..count] + if count == 4 { ["- - -"] } else { [] })
+  tab.set_reduced_motion(true)
+  tab.resize(390, 700)
+  tab.click("The book so far")
+  boxes = tab.bounding_boxes(css(".definition"))
+  gaps = List.filled_by(count - 1, at => boxes[at + 1].y - boxes[at].y - boxes[at].height)
+  expect boxes.size == count and gaps.all(gap => gap > 0.0 and (gap - gaps[0]).abs() < 0.1)
+}
+
 test "a reply of short phrases is glossed, quoted and linked as it was written" {
   tab = open_midway(["moth heron sorrow"])
   send(tab, [
