@@ -13,6 +13,7 @@ li { display: grid; margin: 0 }
 
 li button {
   display: grid;
+  justify-content: start;
   gap: 0;
   padding: 0.5rem 0.6rem 0.5rem 1.4rem;
   border-radius: 2px 6px 6px 2px;

@@ -128,3 +128,19 @@ test "on a phone, the oldest book and the way back are in sight, however long th
   expect is_on_phone(tab, css("dialog")) and not tab.overflows_horizontally(css("dialog"))
   expect is_on_phone(tab, css(".shelf li:last-child")) and is_on_phone(tab, "Back to your poem")
 }
+
+test "every label starts the same distance from its spine, during a night and on the first screen" {
+  set_time_limit(120s)
+  (width, height) = each((1366, 768), (390, 700))
+  tab = open_with_books(2)
+  tab.set_reduced_motion(true)
+  tab.resize(width, height)
+  for presses in [["Your shelf"], ["Back to your poem", "Start over", "Give them up"]] {
+    for press in presses { tab.click(press) }
+    expect tab.texts(css(".shelf small")) == ["A farewell, in 19 poems", "A meeting, in 5 poems"]
+    books = tab.bounding_boxes(css(".shelf li button"))
+    labels = tab.bounding_boxes(css(".shelf li button > *"))
+    indents = List.filled_by(4, at => labels[at].x - books[at / 2].x)
+    expect indents.all(indent => (indent - indents[0]).abs() < 0.1)
+  }
+}
