@@ -55,6 +55,7 @@ These hold for every call that returns:
 
 - **Every poem keeps the chosen pattern,** by the counts stored with its phrases. That covers the stranger's poems too. No line of a draft runs over.
 - **A draft or a reply has at most one plain feeling.** A reply is refused only if it has more, if it breaks the pattern, or if the exchange has ended. Until then, any phrase that fits can be added, except a second plain feeling, and a finished draft can be sent.
+- **A swap** makes the first and last lines change places, each with its phrases in order, and leaves the middle one. No phrase is added, lost or altered, and swapping again brings back the same draft. If any line has room, you are then on the first that has. It is refused, and changes nothing, exactly when the two lines are the same or a katauta's last line has more than five syllables. That the swapped draft is the one you would get by writing it in that order, and so is read the same, is only tested.
 - **A plain feeling settles on the nearest image before it, or else on the first one after it,** however the phrases fall into lines. The stranger's goodbye may have two plain feelings, and then only the first settles.
 - **The stranger reads images by their history, and answers that meaning.** An image means the feeling most lately set beside it in this exchange. Unless your poem is an invitation or a goodbye, they hear the feeling that it ends on, and no other. Their poem says the answer to what was heard, and never in plain words if that answer already has an image.
 - **Each glossary entry points to the poem that established it.** That poem gave the image a meaning that it didn't have just before. No such poem is left out or listed twice, the entries are in order, and an image's latest entry is how it will be read.
@@ -65,7 +66,7 @@ These hold for every call that returns:
 - **An ending names a poem** exactly when the image of the place or the hour has another meaning by the end. That poem proposed them, and in it they meant promise and longing. This leaves out a save that was edited to have a meeting that no poem proposed.
 - **A meeting that is out of reach never comes.** Before the ninth night, the caption says that the moonbow can't be whole exactly when the sum above is under 15. On the ninth, it says "too late" only if the whole bow or one of the two images is lacking, and no reply brings a meeting without them.
 - **Each of the three farewells** comes exactly when "How to play" says, so an exchange ends by your ninth reply. The stranger's poem says parting if it is a farewell, and never otherwise. A new farewell never says promise, plainly or by an image.
-- Neither a reply nor work on a draft changes an earlier poem.
+- Neither a reply nor work on a draft changes an earlier poem. Work on a draft, a swap included, changes nothing in the exchange, and so nothing that you have learned.
 - No index or sum goes out of range in rules/ or notes.stet, whatever exchange was loaded. Counters are left to a check at run time.
 
 ### Where the proofs stop
@@ -90,6 +91,8 @@ The check reads the stranger's last poem, so a change to how poems are read is a
 - All that the page shows, including the notes, the book, its links and the download. The page tests play a whole game, share a draft between two tabs, load damaged and earlier saves, read the shelf during a night, and follow the glossary's links on small screens.
 - That books which ended under earlier rules open as they were, by the four in old_shelf.json, and that an exchange under way carries on, by old_desk.json.
 - The gap between phrases, and that the poem and the tray fit a phone together, both in the typeface that the tests' Chromium has. A wider one may need some scrolling, and your lines still stay in sight. The download's gap was measured only by hand.
+- That all of "Leave it under the stone" is in sight at 1366 by 768, on every tab. It is pinned to the foot of a wide window, and of a narrow one once the draft is full. Long notes may leave the last phrases to scroll for.
+- That the draft's label and buttons share a row at 390 by 700, that the glossary's entries are evenly spaced there, and that the shelf's labels line up.
 - That a double click takes back one phrase, and two separate presses take back two. A finger's double tap has only been tried by hand.
 - That poems outlast a killed browser, by test/killed_browser.py, which `stet test --scripts` runs.
 
