@@ -51,29 +51,33 @@ These are meant to be as they are:
 
 ### Proved
 
-These hold for every call that returns:
+These are proved of the game's rules. That the buttons use those rules, and that the screen shows their answers, is only tested. The proofs also don't promise that the stranger always finds words to answer with, which tests cover.
 
 - **Every poem keeps the chosen pattern,** by the counts stored with its phrases. That covers the stranger's poems too. No line of a draft runs over.
-- **A draft or a reply has at most one plain feeling.** A reply is refused only if it has more, if it breaks the pattern, or if the exchange has ended. Until then, any phrase that fits can be added, except a second plain feeling, and a finished draft can be sent.
-- **A swap** makes the first and last lines change places, each with its phrases in order, and leaves the middle one. No phrase is added, lost or altered, and swapping again brings back the same draft. If any line has room, you are then on the first that has. It is refused, and changes nothing, exactly when the two lines are the same or a katauta's last line has more than five syllables. That the swapped draft is the one you would get by writing it in that order, and so is read the same, is only tested.
+- **A draft or a reply has at most one plain feeling.** A reply is refused only if it has more, if it breaks the pattern, or if the exchange has ended. While the exchange lasts, any phrase that fits can be added, except a second plain feeling, and a finished draft can be sent.
+- **A swap** makes the first and last lines change places, each with its phrases in order, and leaves the middle one. No phrase is added, lost or altered, and swapping again brings back the same draft. If any line has room, you are then on the first that has. It is refused, and changes nothing, exactly when the two lines are the same or a katauta's last line has more than five syllables. Comparing a swapped draft with one written in that order is only tested.
 - **A plain feeling settles on the nearest image before it, or else on the first one after it,** however the phrases fall into lines. The stranger's goodbye may have two plain feelings, and then only the first settles.
-- **The stranger reads images by their history, and answers that meaning.** An image means the feeling most lately set beside it in this exchange. Unless your poem is an invitation or a goodbye, they hear the feeling that it ends on, and no other. Their poem says the answer to what was heard, and never in plain words if that answer already has an image.
-- **Each glossary entry points to the poem that established it.** That poem gave the image a meaning that it didn't have just before. No such poem is left out or listed twice, the entries are in order, and an image's latest entry is how it will be read.
-- **The moonbow** starts at 4, and moves by the sums above. A meeting makes it whole, and otherwise only a reply that gives their hope makes it grow.
-- **What you have learned** has one lesson for each feeling that you have replied to, in the order learned. That leaves out replies to an invitation, one that brings a meeting, and those in an earlier save. Each lesson names this stranger's hope, and points to the first reply that gave it, or if none did, to the first that missed it. That reply is read by the poems up to it, and by no later one. Putting a lesson into words is only tested.
-- **The Hint and the note.** Invitations aside, the Hint names the hope if you have learned it, and is otherwise this stranger's clue. "This is what they hope for." comes exactly when you have learned the hope and the draft gives it, and never for their invitation. That the clues, the other notes and the caption give nothing more away is only tested.
-- **A meeting** comes in just two ways. Your invitation is accepted exactly when the moonbow is whole. The stranger's is accepted exactly when your reply is an invitation too, or ends on promise and doesn't say parting. No meeting comes from a reply that says parting. They never ask before the moonbow is whole. The place and the hour are those of the latest invitation. They accept yours by saying it back, and their last poem never proposes another place or hour, or changes what either image means.
-- **An ending names a poem** exactly when the image of the place or the hour has another meaning by the end. That poem proposed them, and in it they meant promise and longing. This leaves out a save that was edited to have a meeting that no poem proposed.
-- **A meeting that is out of reach never comes.** Before the ninth night, the caption says that the moonbow can't be whole exactly when the sum above is under 15. On the ninth, it says "too late" only if the whole bow or one of the two images is lacking, and no reply brings a meeting without them.
-- **Each of the three farewells** comes exactly when "How to play" says, so an exchange ends by your ninth reply. The stranger's poem says parting if it is a farewell, and never otherwise. A new farewell never says promise, plainly or by an image.
+- **The stranger reads images by their history, and answers that meaning.** An image means the feeling most lately set beside it in this exchange. Unless your poem is an invitation or a goodbye, they hear the feeling that it ends on, and no other. Their poem says the answer to what was heard, though it may say more and end on something else. If that answer already has an image, they never say it in plain words.
+- **Each glossary entry points to the poem that established it.** That poem gave the image a meaning that it didn't have just before. No such poem is left out or listed twice, an image's entries are in order, and its latest is how it will be read.
+- **The moonbow** starts at 4, and moves as "How to play" says. A meeting makes it whole, and otherwise only a reply that gives their hope makes it grow.
+- **What you have learned** has one lesson for each feeling that you have replied to, in the order learned. Three kinds of reply teach nothing: one to an invitation, one that brings a meeting, and one from before each stranger had their own hopes. Each lesson names this stranger's hope, and points to the first reply that gave it, or if none did, to the first that missed it. That reply is judged by what its images meant then.
+- **The Hint and the note.** Unless they are asking to meet, the Hint names the hope if you have learned it, and is otherwise this stranger's clue. "This is what they hope for." comes exactly when you have learned the hope and the draft gives it, and never for their invitation. That the clues, the other notes and the caption give nothing more away is only tested.
+- **A meeting** comes in just two ways. Your invitation is accepted exactly when the moonbow is whole. The stranger's is accepted exactly when your reply is an invitation too, or ends on promise. Either way, a reply that says parting brings no meeting. They never ask before the moonbow is whole. That they ever ask is only tested.
+- **The place and the hour** are those of the latest invitation. The stranger accepts yours by saying it back, and their last poem never proposes another place or hour, or changes what either image means.
+- **A meeting's closing words name the poem that proposed it** exactly when the image of the place or the hour has changed its meaning by the end. In that poem, they meant promise and longing. This leaves out a save that was edited to have a meeting that no poem proposed.
+- **A meeting that is out of reach never comes.** Before the ninth night, the caption gives up exactly when the moonbow couldn't be whole by then, even at 4 a reply. On the ninth, it says "too late" only if you lack the whole bow, an image for longing or one for promise, and no meeting comes without all three. A caption that hasn't given up doesn't mean that you can still meet.
+- **Each of the three farewells** comes exactly when "How to play" says, so an exchange ends by your ninth reply. The stranger's poem says parting if it is a farewell, and never otherwise. Their farewell never says promise, plainly or by an image, though one in an older book may.
 - Neither a reply nor work on a draft changes an earlier poem. Work on a draft, a swap included, changes nothing in the exchange, and so nothing that you have learned.
-- No index or sum goes out of range in rules/ or notes.stet, whatever exchange was loaded. Counters are left to a check at run time.
+- No index or sum goes out of range in rules/ or notes.stet, whatever exchange was loaded. Simple counters are checked as the page runs instead.
 
 ### Where the proofs stop
 
-They take five tables as they are: where each mood begins, which answer goes with which feeling and mood, what each stranger hopes for, their clues, and what stings. Tests cover those. Of the hopes, it's proved only that a poem which ends on a feeling and doesn't say parting has one, that an invitation's is promise, and that none is parting or stings. Of the answers, it's proved only that none is parting, that sorrow and apology are comforted, that a wary stranger never answers with longing or promise, and that an invitation gets a promise only from one who is close.
+The proofs trust five tables, so a wrong entry is left for the tests to catch: how much moonbow makes a stranger wary, warm or close, which answer goes with which feeling in each of those moods, what each stranger hopes for, their clues, and what stings. Only this much is proved of what's in them:
 
-Outside rules/, the only claims are about the book's list of glossary entries, the Hint, the note about their hope, when the caption gives up on a meeting, and which poem an ending names. The sentences' wording is only tested, and so is naming the latest of several invitations. No claim says which rule a button calls, or what a view draws.
+- **Hopes.** A poem that ends on a feeling and doesn't say parting has a hope, and an invitation's is promise. No hope is parting, and none stings.
+- **Answers.** None is parting, and sorrow and apology are comforted. A wary stranger never answers with longing or promise, and only one who is close answers an invitation with promise.
+
+Outside rules/, the only claims are about the book's list of glossary entries, the Hint, the note about their hope, when the caption gives up on a meeting, and which poem an ending names. The sentences' wording is only tested, and so is naming the latest of several invitations.
 
 ### Checked at run time
 
