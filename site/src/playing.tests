@@ -39,14 +39,16 @@ pub fn open_when_asked() -> BrowserTab {
   open_midway(["bell - longing", "pine - promise", "- bell pine"], closeness: 15)
 }
 
-// Finds each phrase under its own tab, and presses it.
+// Opens a phrase's tab, and returns the label of its button.
+pub fn look_up(tab: BrowserTab, text: Str) -> Text {
+  phrase = phrase_named(text)
+  place = all_subjects().find(phrase.subject) else panic("its subject has no tab")
+  tab.click(css("[role=tab]:nth-child({place + 1})"))
+  "{text}, {phrase.syllables.with_noun("syllable", "syllables")}"
+}
+
 pub fn write(tab: BrowserTab, texts: [Str]) {
-  for text in texts {
-    phrase = phrase_named(text)
-    place = all_subjects().find(phrase.subject) else panic("its subject has no tab")
-    tab.click(css("[role=tab]:nth-child({place + 1})"))
-    tab.click("{text}, {phrase.syllables.with_noun("syllable", "syllables")}")
-  }
+  for text in texts { tab.click(look_up(tab, text)) }
 }
 
 pub fn send(tab: BrowserTab, texts: [Str]) {
@@ -71,4 +73,11 @@ pub fn learned_lines(tab: BrowserTab) -> List<Text> {
 
 pub fn draft_lines(tab: BrowserTab) -> List<Text> {
   [1, 2, 3].map(line => tab.texts(css(".line:nth-of-type({line}) .placed")).join(" "))
+}
+
+// Taps whatever is at this point of the window during a night.
+pub fn tap_at(tab: BrowserTab, x: F64, y: F64) {
+  evening = tab.bounding_box(css(".evening"))
+  tab.finger_down(css(".evening"), x - evening.x, y - evening.y)
+  tab.finger_up()
 }
