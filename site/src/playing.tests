@@ -75,9 +75,8 @@ pub fn draft_lines(tab: BrowserTab) -> List<Text> {
   [1, 2, 3].map(line => tab.texts(css(".line:nth-of-type({line}) .placed")).join(" "))
 }
 
-// Taps whatever is at this point of the window during a night.
+// Taps whatever is at this point of the window.
 pub fn tap_at(tab: BrowserTab, x: F64, y: F64) {
-  evening = tab.bounding_box(css(".evening"))
-  tab.finger_down(css(".evening"), x - evening.x, y - evening.y)
+  tab.finger_down(css("html"), x, y - tab.bounding_box(css("html")).y)
   tab.finger_up()
 }

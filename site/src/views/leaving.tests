@@ -1,6 +1,6 @@
 // On a narrow screen, the button that leaves a poem appears over the phrase that finished it.
 import test_tabs { BoundingBox, BrowserTab, css, wait }
-import ../playing { draft_lines, look_up, open_midway, tap_at, write }
+import ../playing { look_up, open_midway, tap_at, write }
 
 with test_tabs
 
@@ -10,6 +10,7 @@ const lines: [Str] = ["a heron stands still", "let me carry half of it", "ink bl
 fn open_with_two_lines(width: Int, height: Int) -> BrowserTab {
   tab = open_midway(["moth fox sorrow"])
   tab.set_reduced_motion(true)
+  tab.set_frame_rate(10)
   tab.resize(width, height)
   write(tab, lines[..2])
   tab
@@ -18,7 +19,9 @@ fn open_with_two_lines(width: Int, height: Int) -> BrowserTab {
 fn middle(box: BoundingBox) -> (F64, F64) { (box.x + box.width / 2.0, box.y + box.height / 2.0) }
 
 fn is_still_a_draft(tab: BrowserTab) -> Bool {
-  tab.texts(css("h1")) == ["The first night"] and draft_lines(tab).join("/") == lines.join("/")
+  tab.texts(css("h1")) == ["The first night"]
+    and tab.count(css(".drop.filled")) == 17
+    and tab.count(css("dialog[open]")) == 0
 }
 
 test "more taps on the phrase that finished a draft don't leave it, but a later one does" {
@@ -37,5 +40,70 @@ test "more taps on the phrase that finished a draft don't leave it, but a later 
 
   wait(2s)
   tap_at(tab, x, y)
+  expect tab.texts(css("h1")) == ["The second night"]
+}
+
+// Scrolls a phrase that would finish the draft to where this button will be pinned, and returns a
+// point that is in both.
+fn line_up_under(tab: BrowserTab, button: Str, height: Int) -> (F64, F64) {
+  (box, footer) = (tab.bounding_box(button), tab.bounding_box(css(".evening > footer")))
+  y = F64(height) - (footer.y + footer.height - middle(box).1)
+  for number in 1..=10 {
+    tab.click(css("[role=tab]:nth-child({number})"))
+    for phrase in tab.bounding_boxes(css(".phrase[aria-label$=', 5 syllables']")) {
+      left = max(phrase.x, box.x)
+      right = min(phrase.x + phrase.width, box.x + box.width)
+      if right - left < 40.0 { continue }
+      tab.scroll_by(css(".tray"), 0.0, middle(phrase).1 - y)
+      return ((left + right) / 2.0, y)
+    }
+  }
+
+  panic("no phrase is in line with {button}")
+}
+
+fn press_at(tab: BrowserTab, way: Str, x: F64, y: F64) {
+  if way == "finger" { return tap_at(tab, x, y) }
+  tab.point_at(css("html"), x, y - tab.bounding_box(css("html")).y)
+  tab.pointer_down()
+  tab.pointer_up()
+}
+
+test "whatever appears where a phrase was picked takes no press there for a second and a half" {
+  set_time_limit(120s)
+  (width, height, way) = each(
+    (320, 568, "finger"),
+    (390, 700, "finger"),
+    (667, 375, "finger"),
+    (844, 390, "finger"),
+    (1000, 700, "mouse"),
+  )
+  button = each(leave, "Start over")
+  tab = open_with_two_lines(width, height)
+  (x, y) = line_up_under(tab, button, height)
+  press_at(tab, way, x, y)
+  expect tab.bounding_box(button).overlaps(BoundingBox { x, y, width: 1.0, height: 1.0 })
+
+  // A finger never comes down on quite the same point.
+  for (pause, right, down) in [(600ms, 0.0, 0.0), (400ms, 12.0, -9.0), (400ms, -12.0, 9.0)] {
+    wait(pause)
+    press_at(tab, way, x + right, y + down)
+    expect is_still_a_draft(tab)
+  }
+
+  wait(200ms)
+  press_at(tab, way, x, y)
+  expect tab.is_visible(if button == leave { "The second night" } else { "Give them up" })
+}
+
+test "a press elsewhere on the button, or by the keyboard, leaves the poem at once" {
+  set_time_limit(120s)
+  way = each("finger", "mouse", "enter", "space")
+  tab = open_with_two_lines(390, 700)
+  (x, y) = line_up_under(tab, leave, 700)
+  tap_at(tab, x, y)
+  wait(100ms)
+  if way is "enter" | "space" { tab.press_in(leave, way) } else { press_at(tab, way, x + 45.0, y) }
+
   expect tab.texts(css("h1")) == ["The second night"]
 }
