@@ -14,6 +14,7 @@ It is a page of HTML and SVG, written in Stet. Stet's pages are experimental, an
 Choose a pattern and lift the stone. Pick phrases from the tray until each line has its syllables, and press a phrase in your poem to take it back. A double click takes back only the one that it was aimed at. The notes under your poem say how it will be read. Phrases that share a line are parted by at least two word spaces, and on a phone your three lines stay in sight while you pick.
 
 - **Swapping.** "Swap first and last" is shown beside "Clear", and makes those two lines of your draft change places, even if it is unfinished or one of them is empty. You are then working on the first line that has room. The button is dimmed, and a press changes nothing, if the two lines are the same, as when both are empty, or if one wouldn't fit in the other's place. That happens only in a katauta, 5–7–7, once its last line has more than five syllables.
+- **A second tap.** For a second and a half after you pick a phrase, "Leave it under the stone" and "Start over" ignore a tap or a click within 32 px of that spot, since they may have just appeared there. Any other press counts at once, and leaving a poem asks nothing.
 - **Meanings.** A plain feeling settles on the nearest image before it, or else on the first one after it. The image keeps that meaning until either of you sets another feeling beside it. A reply may say only one feeling plainly.
 - **Their images.** Echo one by using it, turn it by giving it a new feeling, or ignore it.
 - **Their answer.** The stranger answers the feeling that your poem ends on, more warmly as the moonbow grows. If that answer already has an image, they use the image alone, and may add something of their own. In a farewell, an answer that would have been promise is sorrow.
@@ -98,6 +99,7 @@ The check reads the stranger's last poem, so a change to how poems are read is a
 - That all of "Leave it under the stone" is in sight at 1366 by 768, on every tab. It is pinned to the foot of a wide window, and of a narrow one once the draft is full. Long notes may leave the last phrases to scroll for.
 - That the draft's label and buttons share a row at 390 by 700, that the glossary's entries are evenly spaced there, and that the shelf's labels line up.
 - That a double click takes back one phrase, and two separate presses take back two. A finger's double tap has only been tried by hand.
+- That a second tap where a phrase was picked doesn't leave the poem, at five sizes, and that other presses do. Touch is emulated.
 - That poems outlast a killed browser, by test/killed_browser.py, which `stet test --scripts` runs.
 
 The tests also play generated games, and 180 fixed ones that reach every ending, with several phrases to a line. They compare each night with a plain model of "How to play", in rules/model.tests. In the fixed games, they compare what the notes foretold with what happened, and follow each link in the downloaded glossary and in what you learned.

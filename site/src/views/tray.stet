@@ -8,7 +8,7 @@ import ../rules/reading { is_wordless }
 import ../walk
 import ./glyph { Glyph }
 
-pub view Tray(desk: Desk, edit subject: Subject) {
+pub view Tray(desk: Desk, edit subject: Subject, on.pick: PointerEvent) {
   <section class="tray" aria-label="Phrases">
     <tabs.Tabs
       id="subjects"
@@ -22,7 +22,7 @@ pub view Tray(desk: Desk, edit subject: Subject) {
     <tabs.Panel id="subjects">
       <div class="phrases" class.spent={desk.is_finished()}>
         for phrase in phrases_about(@subject) key phrase.text {
-          <PhraseButton phrase={phrase} can_add={desk.can_add(phrase)}/>
+          <PhraseButton phrase={phrase} can_add={desk.can_add(phrase)} on.pick={on.pick(value)}/>
         }
       </div>
       <p class="obstacle" role="status">{obstacle(desk, @subject)}</p>
@@ -47,12 +47,15 @@ view SubjectLabel(desk: Desk, subject: Subject) {
 
 // A phrase that can't be added stays focusable, so that adding one never loses the keyboard's
 // place.
-view PhraseButton(phrase: Phrase, can_add: Bool) {
+view PhraseButton(phrase: Phrase, can_add: Bool, on.pick: PointerEvent) {
   <button
     class="phrase"
     aria-label="{phrase.text}, {phrase.syllables.with_noun("syllable", "syllables")}"
     aria-disabled={not can_add}
-    on.click={walk.add(phrase)}
+    on.click={
+      if can_add { on.pick(event) }
+      walk.add(phrase)
+    }
   >
     {phrase.text} <small>{phrase.syllables}</small>
   </button>
