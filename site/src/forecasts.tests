@@ -1,11 +1,13 @@
 // What the notes say of a draft is compared with what happens once it is sent.
+import json
 import ./notes { how_it_landed, how_they_read, next_step, preview, what_they_hope }
 import ./rules/closeness { mood }
-import ./rules/exchange { Ending }
+import ./rules/exchange { Ending, Exchange, Meeting }
 import ./rules/games { sample_games }
 import ./rules/glossary { meaning }
 import ./rules/phrase { Feeling, Image }
 import ./rules/reading { message }
+import ./rules/samples { haiku }
 import ./rules/stranger { answer }
 
 test "a reply brings a meeting or a goodbye exactly when its last note said that it would" {
@@ -14,13 +16,39 @@ test "a reply brings a meeting or a goodbye exactly when its last note said that
       (desk, ending) = (desks[night - 1], desks[night].exchange.ending)
       notes = preview(desk.exchange, desk.draft)
       proposer = if ending is some(:meeting(meeting)) { meeting.proposer.name } else { "nobody" }
-      expect notes.has("This says yes.") == (proposer == "stranger")
+      expect notes.any(note => note.starts_with("This says yes")) == (proposer == "stranger")
       expect notes.has("This asks them to meet you.") == (proposer == "you")
       expect notes.has("This is a farewell. It will end the exchange.")
         == (ending == Ending.farewell(:chosen))
-      expect proposer == "nobody" or next_step(desk.exchange).starts_with("To ask")
+      opening = if proposer == "you" { "To ask" } else { "They are asking. To say yes" }
+      expect proposer == "nobody" or next_step(desk.exchange).starts_with(opening)
     }
   }
+}
+
+// The sample games seldom have two images for one feeling, so this draws the glossary.
+test "doing as the caption says brings the meeting that they proposed" (
+  longed: Image,
+  promised: Image,
+  hour: Image,
+  place: Image,
+  aside: Image,
+) {
+  if hour == place { return }
+  history = [
+    "{longed.name} - longing",
+    "{promised.name} - promise",
+    "{hour.name} - longing",
+    "{place.name} - promise",
+    "{aside.name} {hour.name} {place.name}",
+  ]
+  poems = json.encode(history.map(it => haiku(it)))
+  var exchange = json.decode<Exchange>(
+    `{"stranger":"baker","pattern":"haiku","seed":7,"closeness":15,"poems":` + "{poems}\}"
+  )
+  named = next_step(exchange).words().list().filter(word => Image.from_name(word) is not none)
+  exchange.reply(haiku("{named[0]} - {named[1]}"))
+  expect exchange.ending == Ending.meeting(Meeting { place, hour, proposer: :stranger })
 }
 
 test "a note blames parting exactly when a promise in answer to their invitation brings no meeting" {

@@ -1,7 +1,7 @@
 // The notes in the margins, which put the rules' findings into sentences.
 import ./clues { clue }
 import ./rules/closeness { first_closeness, gives_hope, hope, reception, whole_bow }
-import ./rules/exchange { Exchange }
+import ./rules/exchange { Exchange, Meeting }
 import ./rules/glossary { entries, gives, images_for, meaning }
 import ./rules/lessons { has_learned, learned_hope }
 import ./rules/phrase { Image }
@@ -84,6 +84,22 @@ pub fn preview(exchange: Exchange, draft: Poem) -> List<Text> {
       and hope(exchange.stranger, exchange.poems) is some(hoped)
       and gives_hope(exchange.poems, draft, hoped))
 
+  // While they are asking, a finished draft's last note tells of the meeting that it would bring.
+  claim if exchange.ending is none
+      and exchange.latest_message() is :invitation(place, hour)
+      and draft.keeps(exchange.pattern)
+      and draft.plain_feelings() <= 1
+      and meeting_after(exchange, draft) returns met {
+    note = result.last()
+    (note == "This says yes.") == (met == Meeting { place, hour, proposer: :stranger })
+      and (note == "This says yes, but at another hour.")
+        == (met is some(it) and it.place == place and it.hour != hour)
+      and (note == "This says yes, but at another place.")
+        == (met is some(it) and it.place != place and it.hour == hour)
+      and (note == "This says yes, but at another place and hour.")
+        == (met is some(it) and it.place != place and it.hour != hour)
+  }
+
   if draft == Poem {} {
     return [
       "Pick phrases from the tray below. Echo one of their images by using it, turn it by putting a new feeling after it, or ignore it and bring your own.",
@@ -121,6 +137,12 @@ fn upshot(exchange: Exchange, draft: Poem) -> Text {
     :invitation(_, _) => "This asks them to meet you, though the moonbow isn't whole."
     :feeling(feeling) => "It ends on {feeling.name}, so that is what they will answer."
   }
+}
+
+// Returns the meeting that leaving this draft would bring.
+fn meeting_after(take exchange: Exchange, draft: Poem) -> Meeting? {
+  exchange.reply(draft) catch _ { return none }
+  if exchange.ending is some(:meeting(meeting)) { meeting } else { none }
 }
 
 // Says why the moonbow grew or shrank, and what they had hoped for if you didn't give it.
