@@ -22,6 +22,7 @@ Choose a pattern and lift the stone. Pick phrases from the tray until each line 
 - **Learning.** Until you have learned a hope, the Hint is only a clue about the person. You learn it by replying to a poem that ends on its feeling, whether you give it or not. From then on the Hint names it, and a note says when your draft gives it. After any reply that doesn't give their hope, the caption names it. A reply to their invitation, or one that brings a meeting, teaches nothing, and their invitation never brings that note. Each exchange starts with nothing learned.
 - **The moonbow** starts at 4 of 15. Echoing or turning an image adds 1, and ignoring them all costs 1. Giving what they hope for adds 2, or 3 with no plain feeling. A feeling that stings, such as gladness at their sorrow, costs 2, unless the poem also gives what they hope for. Parting always stings, and nothing makes up for it. A reply that neither gives their hope nor stings costs 1.
 - **A meeting.** A poem with no plain feeling, whose images mean longing and promise, is an invitation. It is accepted if the moonbow is whole. If you hold back, the stranger may ask, and a reply that ends on promise says yes, as does an invitation of your own. A reply that says parting, plainly or by an image, is never a yes. If it has a plain feeling, it is otherwise read as any other poem.
+- **Saying yes.** While they are asking, the caption names their own two images, longing first. The latest invitation decides the meeting, so one of your own with other images moves it. Its note then ends "but at another hour", "but at another place" or "but at another place and hour". Any other yes has "This says yes."
 - **The place and the hour.** Your yes may turn the image of either, and the meeting is still where and when it was proposed. If either image ends with another meaning, the ending names the poem that proposed them, which is the latest if they asked more than once. That goes for books already shelved too.
 - **Out of reach.** A meeting is out of reach when the moonbow, plus 4 for each reply still to be left before the ninth, is under 15. Before the ninth night, the caption then says so and lists no needs, and below 4 it still warns that the moonbow may go out. Only the moonbow is counted, so the caption may go on listing needs when there is no time left to make the images too.
 - **A farewell** comes if a poem with no plain feeling has an image that means parting, if the moonbow goes out, or if your ninth reply brings no meeting. If several apply, the first of those is the one told. Such a goodbye is a farewell even if it also ends on promise.
@@ -65,6 +66,7 @@ These are proved of the game's rules. That the buttons use those rules, and that
 - **The Hint and the note.** Unless they are asking to meet, the Hint names the hope if you have learned it, and is otherwise this stranger's clue. "This is what they hope for." comes exactly when you have learned the hope and the draft gives it, and never for their invitation. That the clues, the other notes and the caption give nothing more away is only tested.
 - **A meeting** comes in just two ways. Your invitation is accepted exactly when the moonbow is whole. The stranger's is accepted exactly when your reply is an invitation too, or ends on promise. Either way, a reply that says parting brings no meeting. They never ask before the moonbow is whole. That they ever ask is only tested.
 - **The place and the hour** are those of the latest invitation. The stranger accepts yours by saying it back, and their last poem never proposes another place or hour, or changes what either image means.
+- **The note on a yes.** While they are asking, a finished draft's last note is "This says yes." exactly when leaving it brings the meeting that they proposed, at their place and hour. Each of the other three comes exactly when the meeting would move as it says. That the caption names their images is only tested.
 - **A meeting's closing words name the poem that proposed it** exactly when the image of the place or the hour has changed its meaning by the end. In that poem, they meant promise and longing. This leaves out a save that was edited to have a meeting that no poem proposed.
 - **A meeting that is out of reach never comes.** Before the ninth night, the caption gives up exactly when the moonbow couldn't be whole by then, even at 4 a reply. On the ninth, it says "too late" only if you lack the whole bow, an image for longing or one for promise, and no meeting comes without all three. A caption that hasn't given up doesn't mean that you can still meet.
 - **Each of the three farewells** comes exactly when "How to play" says, so an exchange ends by your ninth reply. The stranger's poem says parting if it is a farewell, and never otherwise. Their farewell never says promise, plainly or by an image, though one in an older book may.
@@ -78,7 +80,7 @@ The proofs trust five tables, so a wrong entry is left for the tests to catch: h
 - **Hopes.** A poem that ends on a feeling and doesn't say parting has a hope, and an invitation's is promise. No hope is parting, and none stings.
 - **Answers.** None is parting, and sorrow and apology are comforted. A wary stranger never answers with longing or promise, and only one who is close answers an invitation with promise.
 
-Outside rules/, the only claims are about the book's list of glossary entries, the Hint, the note about their hope, when the caption gives up on a meeting, and which poem an ending names. The sentences' wording is only tested, and so is naming the latest of several invitations.
+Outside rules/, the only claims are about the book's list of glossary entries, the Hint, the notes about their hope and about a yes, when the caption gives up on a meeting, and which poem an ending names. The sentences' wording is only tested, and so is naming the latest of several invitations.
 
 ### Checked at run time
 

@@ -126,17 +126,28 @@ fn image_note(poems: [Poem], draft: Poem, image: Image) -> Text {
 }
 
 fn upshot(exchange: Exchange, draft: Poem) -> Text {
-  is_asked = exchange.latest_message() is :invitation(_, _)
+  theirs = exchange.latest_message()
+  is_asked = theirs is :invitation(_, _)
   match message(exchange.poems, draft) {
     :nothing => "So far, it says nothing that they can answer."
     :goodbye => "This is a farewell. It will end the exchange."
     :feeling(:promise) if is_asked and says(exchange.poems, draft, :parting) =>
       "It also says parting, so it isn't a yes."
-    :invitation(_, _) | :feeling(:promise) if is_asked => "This says yes."
+    :feeling(:promise) if is_asked => "This says yes."
+    :invitation(place, hour) if theirs is :invitation(their_place, their_hour) =>
+      yes_note(place == their_place, hour == their_hour)
     :invitation(_, _) if exchange.closeness == whole_bow => "This asks them to meet you."
     :invitation(_, _) => "This asks them to meet you, though the moonbow isn't whole."
     :feeling(feeling) => "It ends on {feeling.name}, so that is what they will answer."
   }
+}
+
+// An invitation of your own says yes too, and being the latest, it decides the meeting.
+table yes_note(keeps_place: Bool, keeps_hour: Bool) -> Str {
+  true  | true  => "This says yes."
+  true  | false => "This says yes, but at another hour."
+  false | true  => "This says yes, but at another place."
+  false | false => "This says yes, but at another place and hour."
 }
 
 // Returns the meeting that leaving this draft would bring.
@@ -180,7 +191,7 @@ const out_of_reach =
 const too_late = "This is the last night, and too late for a meeting."
 const going_out = "If it goes out, they will stop coming."
 
-// Says what is still needed before a meeting can be proposed, or that it is too late for one.
+// Says how to propose or accept a meeting, what is still needed first, or that it is too late.
 pub fn next_step(exchange: Exchange) -> Text {
   // Before the ninth night, it gives up exactly when the best replies would fall short.
   spec best_bow = exchange.closeness + 4 * (9 - exchange.night())
@@ -196,9 +207,13 @@ pub fn next_step(exchange: Exchange) -> Text {
         or images_for(exchange.poems, :promise).is_empty())
   }
 
+  is_whole = exchange.closeness == whole_bow
+  if is_whole and exchange.latest_message() is :invitation(promised, longed) {
+    return "They are asking. To say yes, put the {longed.name} and the {promised.name} in one poem, with no plain feeling."
+  }
+
   hour = images_for(exchange.poems, :longing).first()
   place = images_for(exchange.poems, :promise).first()
-  is_whole = exchange.closeness == whole_bow
   if is_whole and hour is some(longed) and place is some(promised) {
     return "To ask, put the {longed.name} and the {promised.name} in one poem, with no plain feeling."
   }
