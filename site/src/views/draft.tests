@@ -211,6 +211,33 @@ test "at 390 by 700, they are in sight with a full draft too, above the button t
   }
 }
 
+const full_draft: [Str] = [
+  "a heron stands still",
+  "let me carry half of it",
+  "ink blurred by the mist",
+]
+
+fn open_at(width: Int, height: Int, texts: [Str]) -> BrowserTab {
+  tab = open_midway(["moth fox sorrow"])
+  tab.set_reduced_motion(true)
+  tab.resize(width, height)
+  write(tab, texts)
+  tab
+}
+
+test "on a phone held sideways, your lines are in sight with the last phrase, and then theirs" {
+  set_time_limit(120s)
+  (width, height) = each((844, 390), (667, 375))
+  tab = open_at(width, height, full_draft[..2])
+  tab.click(css("[role=tab]:last-child"))
+  scroll_to_last_phrase(tab, height)
+  expect are_in_sight(tab, ".line", 0.0, height)
+
+  send(tab, full_draft[2..])
+  expect tab.texts(css(".letter h2")) == ["Poem 3 · Theirs"]
+  expect are_in_sight(tab, ".verse p", 0.0, height)
+}
+
 test "at 390 by 700, the longest label and both buttons share one row without touching" {
   set_time_limit(120s)
   tab = open_midway(List.filled(17, "moth fox sorrow"[..]))
