@@ -157,10 +157,14 @@ fn open_on_phone(height: Int) -> BrowserTab {
   tab
 }
 
-// Scrolls until the tray's last phrase is just above the foot of the window.
+// Scrolls until an element is just above the foot of the window.
+fn scroll_to_foot(tab: BrowserTab, selector: Str, height: Int) {
+  box = tab.bounding_box(css(selector))
+  tab.scroll_by(css(".draft .slip"), 0.0, box.y + box.height + 2.0 - F64(height))
+}
+
 fn scroll_to_last_phrase(tab: BrowserTab, height: Int) {
-  last = tab.bounding_box(css(".phrase:last-child"))
-  tab.scroll_by(css(".draft .slip"), 0.0, last.y + last.height + 2.0 - F64(height))
+  scroll_to_foot(tab, ".phrase:last-child", height)
 }
 
 // Whether all of these elements are in the window, between its foot and `top`.
@@ -235,6 +239,37 @@ test "on a phone held sideways, your lines are in sight with the last phrase, an
 
   send(tab, full_draft[2..])
   expect tab.texts(css(".letter h2")) == ["Poem 3 · Theirs"]
+  expect are_in_sight(tab, ".verse p", 0.0, height)
+}
+
+// The other phrases lie between the first and the last, so they can be brought there too.
+test "on any phone held sideways, each tab's phrases come into sight with your lines, uncovered" {
+  set_time_limit(120s)
+  (width, height) = each((844, 390), (667, 375), (568, 320), (956, 440))
+  lines = each(2, 3)
+  tab = open_at(width, height, full_draft[..lines])
+  footer = tab.bounding_box(css(".evening > footer")).height.ceil().to_int_clamped(0, height)
+  foot = if lines == 3 { height - footer } else { height }
+  for number in 1..=tab.count(css("[role=tab]")) {
+    tab.click(css("[role=tab]:nth-child({number})"))
+    for phrase in [".phrase:first-child", ".phrase:last-child"] {
+      scroll_to_foot(tab, phrase, foot)
+      expect are_in_sight(tab, ".line", 0.0, foot)
+      expect are_in_sight(tab, phrase, foot_of_draft(tab), foot)
+    }
+  }
+}
+
+test "at any size, their answer is in sight without a scroll, even if it is their last" {
+  set_time_limit(120s)
+  (width, height) =
+    each((844, 390), (667, 375), (568, 320), (390, 540), (390, 700), (960, 540), (1366, 768))
+  poems = each(1, 17)
+  tab = open_midway(List.filled(poems, "moth fox sorrow"[..]))
+  tab.set_reduced_motion(true)
+  tab.resize(width, height)
+  send(tab, full_draft)
+  expect tab.is_visible("Poem {poems + 2} · Theirs")
   expect are_in_sight(tab, ".verse p", 0.0, height)
 }
 
