@@ -91,8 +91,8 @@ h1, h2, h3 { font-weight: 400; letter-spacing: 0 }
   padding: 1.1rem 2rem 1.1rem 1.4rem;
 }
 
-/* On a phone, a new screen scrolls to where both the moonbow and the poem can be seen. */
-#heading { scroll-margin-top: 21rem }
+/* On a phone, a new screen scrolls to its poem, with as much of the moonbow as there is room for. */
+#heading { scroll-margin-top: clamp(0.5rem, 100dvh - 22rem, 21rem) }
 
 @media (min-width: 1700px) and (min-height: 920px) {
   :root { font-size: 118%; --font-size: 20px }

@@ -47,8 +47,10 @@ header button { min-height: 0; font-size: 0.8rem; line-height: 1; color: var(--f
 
 .drop.filled { border-color: var(--image-ink); background: var(--image-ink) }
 
-/* On a phone, the draft stays in sight above the tray, even if the browser's bars take some room. */
-@media (max-width: 720px) and (min-height: 450px) {
+/* On a phone, the draft stays in sight above the tray, upright or sideways, even if the browser's
+   bars take some room. */
+@media (max-width: 720px) and (min-height: 450px),
+  (min-width: 540px) and (max-width: 1020px) and (min-height: 270px) and (max-height: 500px) {
   .slip { position: sticky; top: 0; z-index: 1; padding-block: 0.5rem }
   .slip h2 { margin-bottom: 0 }
   .line, .measure { min-height: 2.1rem }

@@ -39,6 +39,6 @@ footer {
 footer .ghost { font-weight: 400; color: var(--dim) }
 footer .primary { padding: 0.6rem 1.3rem; font-size: 1.05rem }
 
-@media (max-width: 720px) {
+@media (max-width: 720px), (max-width: 1020px) and (max-height: 500px) {
   .papers { display: contents }
 }

@@ -80,8 +80,8 @@
 }
 
 /* At 390 by 700, the tabs and all of a subject's phrases fit beneath the draft. */
-@media (max-width: 720px) {
-  .tray :global([role="tablist"]) { grid-template-columns: repeat(5, minmax(0, 1fr)); padding-bottom: 0.3rem }
+@media (max-width: 720px), (max-width: 1020px) and (max-height: 500px) {
+  .tray :global([role="tablist"]) { padding-bottom: 0.3rem }
   .tray :global([role="tabpanel"]) { padding-top: 0.4rem }
   .tray :global([role="tab"]) { min-height: 2.1rem; padding-block: 0.15rem }
   .image :global(.drawing) { width: 1.6rem; height: 1.6rem }
@@ -93,4 +93,9 @@
 
   /* Whatever takes the focus is scrolled clear of the draft. */
   .tray :global(button) { scroll-margin-top: 10rem }
+}
+
+/* A phone held sideways has the width for ten tabs to a row, and needs the height. */
+@media (max-width: 720px) and (min-height: 501px), (max-width: 539px) {
+  .tray :global([role="tablist"]) { grid-template-columns: repeat(5, minmax(0, 1fr)) }
 }
