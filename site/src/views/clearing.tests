@@ -1,0 +1,37 @@
+// "Clear" asks nothing, so it has to be hard to press by mistake and easy to press on purpose.
+import test_tabs { BrowserTab, css, wait }
+import ../playing { draft_lines, open_midway, tap_at, write }
+
+with test_tabs
+
+const swap = "Swap first and last"
+
+fn open_full_draft(width: Int, height: Int) -> BrowserTab {
+  tab = open_midway(["moth fox sorrow"])
+  tab.set_reduced_motion(true)
+  tab.set_frame_rate(10)
+  tab.resize(width, height)
+  write(tab, ["a heron stands still", "let me carry half of it", "ink blurred by the mist"])
+  tab
+}
+
+// The pause keeps each tap from being taken for the second half of a double one.
+fn tap_after_a_pause(tab: BrowserTab, x: F64, y: F64) {
+  wait(600ms)
+  tap_at(tab, x, y)
+}
+
+test "a tap just right of the swap keeps the draft, and one just off the middle of Clear empties it" {
+  set_time_limit(120s)
+  down = each(-10.0, 10.0)
+  tab = open_full_draft(390, 700)
+  words = tab.bounding_box(swap)
+  for right in [10.0, 16.0] {
+    tap_after_a_pause(tab, words.x + words.width + right, words.y + words.height / 2.0)
+    expect tab.count(css(".placed")) == 3
+  }
+
+  clear = tab.bounding_box("Clear")
+  tap_after_a_pause(tab, clear.x + clear.width / 2.0, clear.y + clear.height / 2.0 + down)
+  expect draft_lines(tab) == ["", "", ""]
+}
