@@ -35,3 +35,23 @@ test "a tap just right of the swap keeps the draft, and one just off the middle 
   tap_after_a_pause(tab, clear.x + clear.width / 2.0, clear.y + clear.height / 2.0 + down)
   expect draft_lines(tab) == ["", "", ""]
 }
+
+test "at any size, no tap within 16 px of the swap clears, and each button is 24 px tall" {
+  set_time_limit(120s)
+  (width, height) = each((320, 568), (390, 700), (667, 375), (844, 390), (1366, 768))
+  tab = open_full_draft(width, height)
+  for button in tab.bounding_boxes(css(".draft header button")) {
+    expect button.height >= 24.0 and button.y >= 0.0
+    expect not tab.bounding_boxes(css(".line")).any(line => line.overlaps(button))
+  }
+
+  // A browser moves a tap by up to 16 px more, toward the nearest button.
+  (words, clear) = (tab.bounding_box(swap), tab.bounding_box("Clear"))
+  expect clear.x - (words.x + words.width) > 32.0
+  for down in [1.0, words.height / 2.0, words.height - 1.0] {
+    for right in [4.0, 10.0, 16.0] {
+      tap_after_a_pause(tab, words.x + words.width + right, words.y + down)
+      expect tab.count(css(".placed")) == 3
+    }
+  }
+}
