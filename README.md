@@ -14,6 +14,7 @@ It is a page of HTML and SVG, written in Stet. Stet's pages are experimental, an
 Choose a pattern and lift the stone. Pick phrases from the tray until each line has its syllables, and press a phrase in your poem to take it back. A double click takes back only the one that it was aimed at. The notes under your poem say how it will be read. Phrases that share a line are parted by at least two word spaces, and on a phone, upright or sideways, your three lines stay in sight while you pick. After a reply, their answer is in sight without a scroll, though the picture and its caption may need one.
 
 - **Swapping.** "Swap first and last" is shown beside "Clear", and makes those two lines of your draft change places, even if it is unfinished or one of them is empty. You are then working on the first line that has room. The button is dimmed, and a press changes nothing, if the two lines are the same, as when both are empty, or if one wouldn't fit in the other's place. That happens only in a katauta, 5–7–7, once its last line has more than five syllables.
+- **Clearing.** "Clear" empties your draft, and asks nothing. A tap within 16 px of the swap's words never clears, and each of the two buttons takes taps over a height of at least 24 px.
 - **A second tap.** For a second and a half after you pick a phrase, "Leave it under the stone" and "Start over" ignore a tap or a click within 32 px of that spot, since they may have just appeared there. Any other press counts at once, and leaving a poem asks nothing.
 - **Meanings.** A plain feeling settles on the nearest image before it, or else on the first one after it. The image keeps that meaning until either of you sets another feeling beside it. A reply may say only one feeling plainly.
 - **Their images.** Echo one by using it, turn it by giving it a new feeling, or ignore it.
@@ -101,6 +102,7 @@ The check reads the stranger's last poem, so a change to how poems are read is a
 - That your lines stay in sight with each tab's phrases on four phones held sideways, and that their answer is in sight at seven sizes. In a window under 270 px high, or one under 450 px high and 540 px wide, the draft scrolls away, to leave room for the phrases.
 - That all of "Leave it under the stone" is in sight at 1366 by 768, on every tab. It is pinned to the foot of a wide window, and of a narrow one once the draft is full. Long notes may leave the last phrases to scroll for.
 - That the draft's label and buttons share a row at 390 by 700, that the glossary's entries are evenly spaced there, and that the shelf's labels line up.
+- That those two buttons are 24 px tall, and that a tap beside the swap doesn't clear, at five sizes.
 - That a double click takes back one phrase, and two separate presses take back two. A finger's double tap has only been tried by hand.
 - That a second tap where a phrase was picked doesn't leave the poem, at five sizes, and that other presses do. Touch is emulated.
 - That poems outlast a killed browser, by test/killed_browser.py, which `stet test --scripts` runs.

@@ -1,8 +1,13 @@
 .draft { display: contents }
 .slip { outline: none }
-header { display: flex; align-items: start; gap: 1rem }
-header h2 { flex: 1 }
-header button { min-height: 0; font-size: 0.8rem; line-height: 1; color: var(--faded-ink) }
+
+/* The buttons are tall enough for a finger, and take some of that from the slip's padding. */
+header { display: flex; align-items: start; gap: 0.5rem; margin-top: -0.4rem }
+header h2 { flex: 1; margin: 0; padding-top: 0.4rem }
+header button { min-height: 0; padding-block: 0.4rem; font-size: 0.8rem; line-height: 1; color: var(--faded-ink) }
+
+/* A browser moves a tap by up to 16px, and one that misses the swap by 16px must not reach Clear. */
+header button + button { margin-left: 26px }
 
 .margin p:last-child { color: var(--moonlight) }
 
@@ -51,8 +56,7 @@ header button { min-height: 0; font-size: 0.8rem; line-height: 1; color: var(--f
    bars take some room. */
 @media (max-width: 720px) and (min-height: 450px),
   (min-width: 540px) and (max-width: 1020px) and (min-height: 270px) and (max-height: 500px) {
-  .slip { position: sticky; top: 0; z-index: 1; padding-block: 0.5rem }
-  .slip h2 { margin-bottom: 0 }
+  .slip { position: sticky; top: 0; z-index: 1; padding-block: 0.4rem 0.3rem }
   .line, .measure { min-height: 2.1rem }
   .placed { padding-bottom: 0.3rem }
   .margin { min-height: 4.1em }

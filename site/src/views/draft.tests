@@ -281,7 +281,7 @@ test "at 390 by 700, the longest label and both buttons share one row without to
   write(tab, ["white plum", "a young fox", "the falls talk on in the dark", "the water goes on"])
   expect tab.texts(css(".draft header > *")) == ["Poem 18 · Yours", "Swap first and last", "Clear"]
   row = tab.bounding_boxes(css(".draft header > *"))
-  expect row.all(box => box.y == row[0].y and box.height < 20.0)
+  expect row.all(box => box.y == row[0].y and box.height < 26.0)
   for at in 1..row.size { expect row[at].x >= row[at - 1].x + row[at - 1].width + 8.0 }
   expect not tab.overflows_horizontally(css(".draft header"))
 }
