@@ -56,7 +56,8 @@ class Browser:
                 return reply.get("result", {})
 
     def run(self, code):
-        reply = self.call("Runtime.evaluate", {"expression": code}, **self.session)
+        params = {"expression": code, "awaitPromise": True, "returnByValue": True}
+        reply = self.call("Runtime.evaluate", params, **self.session)
         return reply.get("result", {}).get("value")
 
     def text(self, selector):
