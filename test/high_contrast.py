@@ -61,12 +61,26 @@ def write(browser, phrases):
         browser.press(f'.phrase[aria-label^="{text}, "]')
 
 
-heron, fox = 1, 10
+def check(browser, drops):
+    """Expects to see these drops, whichever line is being worked on."""
+    for width, height in (390, 700), (1366, 768):
+        resize(browser, width, height)
+        for line in 1, 2, 3:
+            browser.run(f"document.querySelector('.line:nth-of-type({line}) .measure').click()")
+            browser.text(f".slip:has(.current:nth-of-type({line}))") or sys.exit(f"Line {line} wasn't chosen.")
+            for scheme in "light", "dark":
+                if (seen := read_drops(browser, scheme)) != drops:
+                    sys.exit(f"On line {line}, {width} wide and {scheme}, {drops} looks like {seen}.")
+
+
+heron, fox, scenery = 1, 10, 20
 
 with tempfile.TemporaryDirectory(ignore_cleanup_errors=True) as profile, Browser(profile, address) as browser:
-    resize(browser, 390, 700)
     browser.press("form .primary")
     write(browser, [(heron, "a heron stands still"), (fox, "a young fox")])
-    for scheme in "light", "dark":
-        if (seen := read_drops(browser, scheme)) != ["#####", "###oooo", "ooooo"]:
-            sys.exit(f"In the {scheme} scheme, the drops look like {seen}.")
+    check(browser, ["#####", "###oooo", "ooooo"])
+
+    # The words of a long line pass over its drops.
+    browser.press(".draft header button:last-child")
+    write(browser, [(scenery, "moonlight bending through the spray"), (fox, "the fox looks back"), (scenery, "and")])
+    check(browser, ["ooooo", "#######", "#####"])
