@@ -105,7 +105,8 @@ The check reads the stranger's last poem, so a change to how poems are read is a
 - That those two buttons are 24 px tall, and that a tap beside the swap doesn't clear, at five sizes.
 - That a double click takes back one phrase, and two separate presses take back two. A finger's double tap has only been tried by hand.
 - That a second tap where a phrase was picked doesn't leave the poem, at five sizes, and that other presses do. Touch is emulated.
-- That poems outlast a killed browser, by test/killed_browser.py, which `stet test --scripts` runs.
+- That with forced colors on, filled and empty drops are plain to see and to tell apart on every line, in light and dark schemes. test/high_contrast.py reads them from a picture of the screen.
+- That poems outlast a killed browser, by test/killed_browser.py. `stet test --scripts` runs both scripts.
 
 The tests also play generated games, and 180 fixed ones that reach every ending, with several phrases to a line. They compare each night with a plain model of "How to play", in rules/model.tests. In the fixed games, they compare what the notes foretold with what happened, and follow each link in the downloaded glossary and in what you learned.
 

@@ -52,6 +52,15 @@ header button + button { margin-left: 26px }
 
 .drop.filled { border-color: var(--image-ink); background: var(--image-ink) }
 
+/* Forced colors take away fills and shadows, and would put a box or a highlight behind the drops. */
+@media (forced-colors: active) {
+  .line { forced-color-adjust: none; box-shadow: 0 1px CanvasText }
+  .line.current { box-shadow: 0 3px Highlight }
+  .line button { forced-color-adjust: auto; border: 0; background: none }
+  .drop { forced-color-adjust: none; border-color: CanvasText; background: Canvas }
+  .drop.filled { border-color: CanvasText; background: CanvasText }
+}
+
 /* On a phone, the draft stays in sight above the tray, upright or sideways, even if the browser's
    bars take some room. */
 @media (max-width: 720px) and (min-height: 450px),
