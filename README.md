@@ -34,10 +34,6 @@ The exchange, your draft and your shelf of books are kept in this browser, even 
 
 ## The rules that it keeps
 
-### An open question
-
-Should a finished katauta have some way to swap? Its last line has seven syllables and its first has room for five, so a swap would have to run over or lose a phrase. Neither may happen, so the button is dimmed.
-
 ### Settled
 
 These are meant to be as they are:
@@ -48,6 +44,7 @@ These are meant to be as they are:
 - Farewells keep their order, and giving what was hoped for forgives every sting but parting.
 - Invitations aside, the page never tells you a hope that you haven't learned in this exchange, or whether a draft gives it. A shelved book still shows what you learned in that book, even during a night with the same stranger.
 - A farewell teaches, and so does an invitation of yours that comes too soon. The page of what you learned has no button of its own.
+- A finished katauta doesn't swap, and its button stays dimmed.
 - A swap never adds, loses or alters a phrase, and swapping again brings back the same draft. A swapped draft is read as if you had written it in that order. No poem that has been left changes, and nothing that you have learned.
 - Each line of "What you learned of them" is true of the poem that it points to, as that poem was read then.
 - A save that loaded before still loads, with the same poems, glossary and outcome, even if today's rules wouldn't end it that way. So rules about endings are claims on `Exchange.reply`, and not on the saved type.
