@@ -49,6 +49,11 @@ These are meant to be as they are:
 - Each line of "What you learned of them" is true of the poem that it points to, as that poem was read then.
 - A save that loaded before still loads, with the same poems, glossary and outcome, even if today's rules wouldn't end it that way. So rules about endings are claims on `Exchange.reply`, and not on the saved type.
 
+### Known limits
+
+- Play in a tab left open from an early version isn't carried over once today's page has saved.
+- On a small screen, something pinned can cover the button that has the focus. At 390 by 700 with a full draft, the footer can cover "The book so far", and the draft can cover the footer.
+
 ### Proved
 
 These are proved of the game's rules. That the buttons use those rules, and that the screen shows their answers, is only tested. The proofs also don't promise that the stranger always finds words to answer with, which tests cover.
