@@ -1,11 +1,15 @@
 import json
 import test_tabs { BrowserTab, css, open_tab }
 import ./clues { clue }
-import ./playing { hint, load, open_midway, write }
+import ./playing {
+  hint, load, on_desk, open_earlier_save, open_midway, open_save, saved_text, write,
+}
 import ./rules/closeness { hope_after }
+import ./rules/exchange { Ending, Meeting }
 import ./rules/keepsakes { Keepsakes }
 import ./rules/phrase { Feeling, Image }
-import ./rules/phrasebook { all_subjects, phrases_about }
+import ./rules/samples { bell_and_pine, phrase_named }
+import ./rules/saves { SavedExchange, saved_midway }
 
 with test_tabs
 
@@ -25,11 +29,6 @@ test "the fifth night has a full moon, and its own trace of the stranger" {
   expect tab.texts(css("hgroup > *"))
     == ["The fifth night", "It is tied with a length of kitchen string."]
   expect tab.attribute(css(".moon"), "d") == "M0 -34A34 34 0 0 1 0 34A34.0 34 0 0 1 0 -34"
-}
-
-fn stored_count(line: Str) -> Int? {
-  known = all_subjects().flat_map(subject => phrases_about(subject))
-  Int((try known.first_where(phrase => phrase.text == line)).syllables)
 }
 
 // Presses a phrase of this size under the tab that has this name.
@@ -70,8 +69,7 @@ test "someone who follows the page's own advice comes to a meeting" {
   tab.click("Katauta, 5–7–7")
   tab.click("Lift the stone")
   while tab.count(css(".finale")) == 0 {
-    expect tab.texts(css(".letter .verse p")).map(line => stored_count(line))
-      == [some(5), some(7), some(7)]
+    expect tab.texts(css(".letter .verse p")).map(line => phrase_named(line).syllables) == [5, 7, 7]
     for line, name in plan_reply(tab) { add_line(tab, name, [5, 7, 7][line]) }
     tab.click("Leave it under the stone")
   }
@@ -82,27 +80,23 @@ test "someone who follows the page's own advice comes to a meeting" {
 test "a saved poem that breaks its pattern is never shown" {
   tab = open_midway(["moth heron sorrow"])
   expect tab.is_visible("The first night")
-  saved = tab.stored(:unsent, "waterfall") else panic("nothing was saved")
-  tab.store(:unsent, "waterfall", saved.replace(`"syllables":7`, `"syllables":6`))
-  tab.reload()
+  load(tab, saved_text(tab).replace(`"syllables":7`, `"syllables":6`))
   expect tab.is_visible("Lift the stone")
 }
 
 test "a saved exchange that answers a reply you never wrote is set aside" {
-  tab = open_midway(["moth heron sorrow"])
-  saved = tab.stored(:unsent, "waterfall") else panic("nothing was saved")
-  damaged = saved.replace(`"seed":7`, `"seed":7,"answered":"comfort"`)
-  tab.store(:unsent, "waterfall", damaged)
-  tab.reload()
+  damaged =
+    on_desk(SavedExchange { ..saved_midway(["moth heron sorrow"]), answered: Feeling.comfort })
+  tab = open_save(damaged)
   tab.click("Lift the stone")
   expect tab.texts(css("h1")) == ["The first night"]
-  kept = json.decode<Keepsakes>(tab.stored(:unsent, "waterfall") else panic("nothing was saved"))
+  kept = json.decode<Keepsakes>(saved_text(tab))
   expect kept.unread == [json.parse(damaged).at("desk").json()]
 }
 
 test "an exchange that was saved before answers were kept is still loaded" {
-  tab = open_midway(["fox - doubt", "fox - wonder", "moth heron sorrow"])
-  expect tab.stored(:unsent, "waterfall") is some(saved) and not saved.contains("answered")
+  tab = open_earlier_save(["fox - doubt", "fox - wonder", "moth heron sorrow"])
+  expect not saved_text(tab).contains("answered")
   expect tab.texts(css(".letter .margin p")) == ["Their poem ends on sorrow. Hint"]
 }
 
@@ -110,22 +104,27 @@ test "an exchange that was saved before answers were kept is still loaded" {
 test "a saved exchange is either set aside, or shown and bound without a panic" {
   set_time_limit(120s)
   tab = open_tab("/")
-  meeting = `{"meeting":{"place":"fox","hour":"fox","proposer":"you"}}`
+  meeting = Ending.meeting(Meeting { place: :fox, hour: :fox, proposer: :you })
   for size in [0, 1, 2, 3, 17, 19, 21] {
-    for ending in ["null", `{"farewell":"moonset"}`, meeting] {
-      for answered in ["null", `"comfort"`] {
-        rest = `"closeness":0,"ending":` + ending + `,"answered":` + answered
-        load(tab, List.filled(size, "- - -"), rest)
+    blank = saved_midway(List.filled(size, "- - -"), closeness: 0).under_earlier_rules()
+    for ending in [none, some(Ending.farewell(:moonset)), some(meeting)] {
+      for answered in [none, some(Feeling.comfort)] {
+        load(tab, on_desk(SavedExchange {
+          ..blank,
+          ending: some(ending),
+          answered: some(answered),
+        }))
+
         is_possible = match size {
-          1 => answered == "null"
+          1 => answered is none
           3 | 17 => true
-          19 => ending != "null"
+          19 => ending is not none
           else => false
         }
 
         expect tab.is_visible("Lift the stone") == not is_possible
         if not is_possible { continue }
-        tab.click(if ending == "null" { "The book so far" } else { "Open the book" })
+        tab.click(if ending is none { "The book so far" } else { "Open the book" })
         tab.click("Glossary")
         tab.click("Previous page")
         tab.click("Download")
@@ -137,7 +136,7 @@ test "a saved exchange is either set aside, or shown and bound without a panic" 
 
 test "pressing things at random breaks nothing" {
   set_time_limit(120s)
-  tab = open_midway(["bell - longing", "pine - promise", "moth fox gladness"], closeness: 15)
+  tab = open_earlier_save(bell_and_pine + ["moth fox gladness"], closeness: 15)
   tab.run_random_steps(150)
 }
 

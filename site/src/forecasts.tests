@@ -1,13 +1,13 @@
 // What the notes say of a draft is compared with what happens once it is sent.
-import json
 import ./notes { how_it_landed, how_they_read, next_step, preview, what_they_hope }
 import ./rules/closeness { mood }
-import ./rules/exchange { Ending, Exchange, Meeting }
+import ./rules/exchange { Ending, Meeting }
 import ./rules/games { sample_games }
 import ./rules/glossary { meaning }
 import ./rules/phrase { Feeling, Image }
 import ./rules/reading { message }
 import ./rules/samples { haiku }
+import ./rules/saves { midway }
 import ./rules/stranger { answer }
 
 test "a reply brings a meeting or a goodbye exactly when its last note said that it would" {
@@ -42,10 +42,7 @@ test "doing as the caption says brings the meeting that they proposed" (
     "{place.name} - promise",
     "{aside.name} {hour.name} {place.name}",
   ]
-  poems = json.encode(history.map(it => haiku(it)))
-  var exchange = json.decode<Exchange>(
-    `{"stranger":"baker","pattern":"haiku","seed":7,"closeness":15,"poems":` + "{poems}\}"
-  )
+  var exchange = midway(history.map(it => it[..]), closeness: 15)
   named = next_step(exchange).words().list().filter(word => Image.from_name(word) is not none)
   exchange.reply(haiku("{named[0]} - {named[1]}"))
   expect exchange.ending == Ending.meeting(Meeting { place, hour, proposer: :stranger })

@@ -1,14 +1,14 @@
 import json
 import test_tabs { BrowserTab, css }
 import ./playing {
-  hint, learned_lines, open_having_learned, open_midway, open_when_asked, send, write,
+  hint, learned_lines, load, open_earlier_save, open_midway, open_when_asked, saved_text, send,
+  write,
 }
 import ./rules/keepsakes { Keepsakes }
+import ./rules/samples { bell_and_pine }
 import ./rules/stranger { Stranger }
 
 with test_tabs
-
-const both_words: [Str] = ["bell - longing", "pine - promise", "moth heron sorrow"]
 
 fn preview_of(tab: BrowserTab) -> List<Text> { tab.texts(css(".draft .margin p")) }
 
@@ -83,7 +83,7 @@ test "a careless reply shrinks the moonbow" {
 }
 
 test "an invitation that is too soon is flagged before it is left, and explained after" {
-  tab = open_midway(["bell - longing", "pine - promise", "moth heron doubt"], closeness: 10)
+  tab = open_midway(bell_and_pine + ["moth heron doubt"], closeness: 10)
   expect tab.texts(css(".next")) == ["To meet by the ninth night, you still need the whole bow."]
   write(tab, ["after the last bell", "one pine clinging to the cliff"])
   expect preview_of(tab)[2] == "This asks them to meet you, though the moonbow isn't whole."
@@ -93,14 +93,14 @@ test "an invitation that is too soon is flagged before it is left, and explained
 }
 
 test "once the bow is whole, the caption names the two images that would ask" {
-  tab = open_midway(both_words, closeness: 15)
+  tab = open_midway(bell_and_pine + ["moth heron sorrow"], closeness: 15)
   expect tab.texts(css(".next"))
     == ["To ask, put the bell and the pine in one poem, with no plain feeling."]
 }
 
 fn caption(night: Int, closeness: Int) -> Text {
   tab = open_midway(
-    both_words + List.filled(2 * night - 4, "moth heron sorrow"),
+    bell_and_pine + List.filled(2 * night - 3, "moth heron sorrow"),
     closeness: closeness,
   )
   tab.texts(css(".next"))[0]
@@ -166,9 +166,9 @@ test "a reply that isn't a yes is told that they had hoped for promise" {
 
 test "the caption says how a saved reply landed only if it was left under these rules" {
   history = ["moth fox sorrow", "moth - wonder", "- - sorrow"]
-  expect moonbow(open_midway(history))[1]
+  expect moonbow(open_earlier_save(history))[1]
     == "It grows when you take up their images, and meet their hopes."
-  expect moonbow(open_having_learned(history))[1].ends_with("would end on comfort.")
+  expect moonbow(open_midway(history))[1].ends_with("would end on comfort.")
 }
 
 const nurses_sorrow = "They don't want mending. They want to know that you have lost something too."
@@ -186,10 +186,7 @@ test "before a hope is learned, the Hint is a clue, and the notes don't depend o
 }
 
 test "one hope's lesson says nothing of another, though both are for the same feeling" {
-  tab = open_having_learned(
-    ["moth fox sorrow", "moth heron comfort", "- - wonder"],
-    stranger: :nurse,
-  )
+  tab = open_midway(["moth fox sorrow", "moth heron comfort", "- - wonder"], stranger: :nurse)
   expect hint(tab) == clue(:nurse, :wonder)
   write(tab, ["fox eyes in the ferns"])
   expect preview_of(tab)
@@ -198,7 +195,7 @@ test "one hope's lesson says nothing of another, though both are for the same fe
 
 test "a learned hope is named, after a reload too, and a note says when a draft gives it" {
   history = ["moth fox sorrow", "moth heron comfort", "- - wonder", "fox - -", "- - sorrow"]
-  tab = open_having_learned(history, stranger: :nurse)
+  tab = open_midway(history, stranger: :nurse)
   expect hint(tab) == "They hope for sorrow."
   tab.reload()
   expect hint(tab) == "They hope for sorrow."
@@ -221,7 +218,7 @@ test "a learned hope is named, after a reload too, and a note says when a draft 
 }
 
 test "what you learned of the nurse in one exchange is a clue again in the next" {
-  tab = open_having_learned(
+  tab = open_midway(
     ["moth fox sorrow", "moth heron comfort", "- - sorrow"],
     closeness: 1,
     stranger: :nurse,
@@ -229,28 +226,25 @@ test "what you learned of the nurse in one exchange is a clue again in the next"
   expect hint(tab) == "They hope for sorrow."
   send(tab, ["the water goes on", "the falls talk on in the dark", "colors in the spray"])
   tab.click("Shelve it and walk home")
-  shelf =
-    Keepsakes.from_saved(tab.stored(:unsent, "waterfall") else panic("nothing was saved")).shelf
+  shelf = Keepsakes.from_saved(saved_text(tab)).shelf
 
   next = open_midway(["moth fox sorrow"], stranger: :nurse)
-  desk =
-    Keepsakes.from_saved(next.stored(:unsent, "waterfall") else panic("nothing was saved")).desk
-  next.store(:unsent, "waterfall", json.encode(Keepsakes { desk, shelf }))
-  next.reload()
+  desk = Keepsakes.from_saved(saved_text(next)).desk
+  load(next, json.encode(Keepsakes { desk, shelf }))
   expect next.is_visible("Your shelf") and hint(next) == nurses_sorrow
 }
 
 // The clockmaker hopes for promise after promise, and their invitation ends on that.
 test "their invitation has its own Hint and never brings that note, whatever has been learned" {
   history = ["pine - promise", "bell - longing", "- bell pine"]
-  tab = open_having_learned(history, closeness: 15, stranger: :clockmaker)
+  tab = open_midway(history, closeness: 15, stranger: :clockmaker)
   expect hint(tab) == "To say yes, end your poem on promise, and don't say parting."
   write(tab, ["the pine leans closer"])
   expect preview_of(tab) == ["The pine says promise.", "This says yes."]
 }
 
 test "a save edited so that they hope for nothing still plays, and teaches nothing" {
-  tab = open_having_learned([each("- - -", "moth fox parting")], closeness: 9)
+  tab = open_midway([each("- - -", "moth fox parting")], closeness: 9)
   send(tab, comforting)
   expect not tab.has_text(css(".progress"), "They had hoped") and tab.is_visible("The second night")
   tab.click("The book so far")

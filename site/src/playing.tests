@@ -1,42 +1,43 @@
 // Steps that the page tests share.
 import json
-import test_tabs { BrowserTab, css, open_tab }
+import test_tabs { BrowserTab, TabStorageArea, css, open_tab }
 import ./rules/phrasebook { all_subjects }
-import ./rules/samples { haiku, phrase_named, quoted }
+import ./rules/samples { bell_and_pine, phrase_named }
+import ./rules/saves { SavedExchange, saved_midway }
 import ./rules/stranger { Stranger }
 
-// Saves an exchange of haiku, whose other fields are in `rest` as JSON, and reloads the page.
-// Each poem is given by its words, as for `quoted`, or by its subjects, as for `haiku`.
-pub fn load(tab: BrowserTab, history: [Str], rest: Str, stranger: Stranger = :baker) {
-  poems = json.encode(history.map(it => if it.contains(" / ") { quoted(it) } else { haiku(it) }))
-  exchange =
-    `{"pattern":"haiku","seed":7,"poems":` + "{poems},\"stranger\":\"{stranger.name}\",{rest}\}"
-  tab.store(:unsent, "waterfall", `{"desk":{"exchange":` + exchange + "\}\}")
+// Puts this text in place of all that is saved, and reloads the page.
+pub fn load(tab: BrowserTab, save: Str, area: TabStorageArea = :unsent) {
+  tab.store(area, "waterfall", save)
   tab.reload()
 }
 
-// Opens the page in the middle of an exchange of haiku, which ends with the stranger's poem. As
-// in an older save, the replies so far teach nothing.
-pub fn open_midway(history: [Str], closeness: Int = 5, stranger: Stranger = :baker) -> BrowserTab {
+pub fn saved_text(tab: BrowserTab) -> Text {
+  tab.stored(:unsent, "waterfall") else panic("nothing was saved")
+}
+
+// Returns a save that has this exchange on the desk, and nothing else.
+pub fn on_desk(exchange: SavedExchange) -> Text { json.fill(`{"desk":{"exchange":?}}`, exchange) }
+
+pub fn open_save(save: Str, area: TabStorageArea = :unsent) -> BrowserTab {
   tab = open_tab("/")
-  load(tab, history, `"closeness":` + "{closeness}", stranger: stranger)
+  load(tab, save, area: area)
   tab
 }
 
-// Opens the page like that, but with all that the replies so far would have taught.
-pub fn open_having_learned(
-  history: [Str],
-  closeness: Int = 5,
-  stranger: Stranger = :baker,
-) -> BrowserTab {
-  tab = open_tab("/")
-  load(tab, history, `"teaches_from":1,"closeness":` + "{closeness}", stranger: stranger)
-  tab
+// Opens the page in the middle of an exchange, whose history is given as for `saved_midway`.
+pub fn open_midway(history: [Str], closeness: Int = 5, stranger: Stranger = :baker) -> BrowserTab {
+  open_save(on_desk(saved_midway(history, closeness: closeness, stranger: stranger)))
+}
+
+// Opens a save from before each stranger had their own hopes, whose replies teach nothing.
+pub fn open_earlier_save(history: [Str], closeness: Int = 5) -> BrowserTab {
+  open_save(on_desk(saved_midway(history, closeness: closeness).under_earlier_rules()))
 }
 
 // Opens the page just after poem 3, in which the stranger asks with the bell and the pine.
 pub fn open_when_asked() -> BrowserTab {
-  open_midway(["bell - longing", "pine - promise", "- bell pine"], closeness: 15)
+  open_midway(bell_and_pine + ["- bell pine"], closeness: 15)
 }
 
 // Opens a phrase's tab, and returns the label of its button.

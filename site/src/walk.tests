@@ -1,8 +1,8 @@
 // What the page keeps, when what it finds saved is damaged or from an earlier version.
 import json
-import test_tabs { BrowserTab, TabStorageArea, css, open_tab }
+import test_tabs { BrowserTab, css, open_tab }
 import ./clues { clue }
-import ./playing { draft_lines, hint, learned_lines }
+import ./playing { draft_lines, hint, learned_lines, open_save, saved_text }
 import ./rules/games { play }
 
 // Returns three finished books, and then a desk with a draft on it, each as it is saved.
@@ -19,16 +19,9 @@ fn save_of(pieces: [Text]) -> Text {
   "\{\"desk\":{pieces[3]},\"shelf\":[{pieces[..3].join(",")}]\}"
 }
 
-fn open_saved(pieces: [Text], area: TabStorageArea = :unsent) -> BrowserTab {
-  tab = open_tab("/")
-  tab.store(area, "waterfall", save_of(pieces))
-  tab.reload()
-  tab
-}
-
 test "what an earlier version saved is carried on with, and doesn't come back over later work"
     with test_tabs {
-  tab = open_saved(saved_pieces(), area: :local)
+  tab = open_save(save_of(saved_pieces()), area: :local)
   other = open_tab("/")
   expect tab.is_visible("The second night") and not draft_lines(tab).has("")
   tab.click("Leave it under the stone")
@@ -49,9 +42,7 @@ const old_shelf: Str = embed "old_shelf.json"
 
 // Opens one of the old books, counting from the oldest.
 fn open_old_book(number: Int) -> BrowserTab {
-  tab = open_tab("/")
-  tab.store(:unsent, "waterfall", old_shelf)
-  tab.reload()
+  tab = open_save(old_shelf)
   expect tab.count(css(".shelf li")) == 4 and tab.count(css(".unread")) == 0
   tab.click(css(".shelf li:nth-child({5 - number}) button"))
   tab
@@ -103,9 +94,7 @@ const old_desk: Str = embed "old_desk.json"
 
 test "an old save's books gain no page, and its exchange learns only from its next reply"
     with test_tabs {
-  tab = open_tab("/")
-  tab.store(:unsent, "waterfall", old_shelf.replace(`{"shelf"`, `{"desk":` + old_desk + `,"shelf"`))
-  tab.reload()
+  tab = open_save(old_shelf.replace(`{"shelf"`, `{"desk":` + old_desk + `,"shelf"`))
   tab.click("Your shelf")
   for number in 1..=4 {
     tab.click(css(".shelf li:nth-child({number}) button"))
@@ -124,14 +113,14 @@ test "an old save's books gain no page, and its exchange learns only from its ne
   expect tab.texts(css(".progress h2")) == ["The moonbow 10 of 15"]
   tab.click("The book so far")
   expect learned_lines(tab) == ["After sorrow, they hoped for comfort. You missed it in poem 6."]
-  kept = read_saved(tab.stored(:unsent, "waterfall") else panic("nothing was saved"))
+  kept = read_saved(saved_text(tab))
   expect kept?.unread == [] and kept?.shelf == read_saved(old_shelf)?.shelf
 }
 
 test "a damaged exchange on the desk doesn't empty the shelf" with test_tabs {
   var pieces = saved_pieces()
   pieces[3] = pieces[3].replace(`"haiku"`, `"whisper"`)
-  tab = open_saved(pieces)
+  tab = open_save(save_of(pieces))
   expect tab.count(css(".shelf li")) == 3
 }
 
@@ -178,7 +167,7 @@ test "the page shows what is sound, tells of what is damaged, and keeps it throu
     [some(0), some(1), some(2), some(3)],
   )
   pieces = damaged_pieces(harms)
-  tab = open_saved(pieces)
+  tab = open_save(save_of(pieces))
   expect tab.is_visible("The second night") == (harms[3] is none)
   if harms[3] is not none { tab.click("Lift the stone") }
   tab.click("Start over")
@@ -187,6 +176,6 @@ test "the page shows what is sound, tells of what is damaged, and keeps it throu
 
   expect tab.count(css(".shelf li")) == harms[..3].count(harm => harm is none)
   expect tab.count(css(".unread")) == if harms.any(harm => harm is not none) { 1 } else { 0 }
-  text = tab.stored(:unsent, "waterfall") else panic("nothing was saved")
+  text = saved_text(tab)
   for at, harm in harms { expect harm is none or text.contains(json.quote(pieces[at])) }
 }

@@ -1,16 +1,12 @@
 import ./phrase { Subject }
-import ./phrasebook { all_subjects, phrases_about }
+import ./phrasebook { phrases_about }
 import ./poem { Pattern }
+import ./samples { phrase_named }
 
 fn fresh_desk(pattern: Pattern = :haiku) -> Desk { Desk(Exchange(:baker, pattern, 1)) }
 
-fn phrase(text: Str) -> Phrase {
-  known = all_subjects().flat_map(subject => phrases_about(subject))
-  known.first_where(it => it.text == text) else panic("there is no phrase {text}")
-}
-
 fn Desk.add_all(edit self, texts: [Str]) {
-  for text in texts { @add(phrase(text)) }
+  for text in texts { @add(phrase_named(text)) }
 }
 
 fn Desk.text(self) -> Text {
@@ -42,7 +38,7 @@ test "a second plain feeling waits until the first is taken back" {
   desk.add_all(["forgive me", "I miss you"])
   expect desk.text() == "forgive me /  / "
   desk.take_back(0, 0)
-  desk.add(phrase("I miss you"))
+  desk.add(phrase_named("I miss you"))
   expect desk.text() == "I miss you /  / "
 }
 
@@ -51,7 +47,8 @@ test "a saved draft or reply with two plain feelings can't be read" {
   desk.add_all(["gray heron", "at dusk", "a pine", "you are not alone", "the water goes on"])
   for _ in 0..2 {
     saved = json.encode(desk)
-    damaged = saved.replace(json.encode(phrase("at dusk")), json.encode(phrase("sorry")))
+    damaged =
+      saved.replace(json.encode(phrase_named("at dusk")), json.encode(phrase_named("sorry")))
     expect json.try_decode<Desk>(saved) == desk and json.try_decode<Desk>(damaged) is none
     desk.send()
   }
@@ -61,7 +58,7 @@ fn desk_with(pattern: Pattern, lines: [List<Text>]) -> Desk {
   var desk = fresh_desk(pattern: pattern)
   for line in 0..3 {
     desk.choose_line(line)
-    for text in lines[line] { desk.add(phrase(text)) }
+    for text in lines[line] { desk.add(phrase_named(text)) }
   }
 
   desk
@@ -83,7 +80,7 @@ test "a katauta swaps only while its last line would fit in its first" {
   var desk = desk_with(:katauta, [["a fox", "at dusk"], [], ["the water goes on"]])
   expect swapped(desk).text() == "the water goes on /  / a fox at dusk"
   for _ in 0..2 {
-    desk.add(phrase("still"))
+    desk.add(phrase_named("still"))
     expect not desk.can_swap() and swapped(desk) == desk
   }
 }
@@ -138,7 +135,7 @@ test "any draft can be finished with small words, and sent just once" (
   var desk = desk_after(pattern, steps)
   if desk.exchange.ending is not none { return }
   expect desk.draft.subjects().count(it => it is :feeling(_)) <= 1
-  while desk.can_add(phrase("still")) { desk.add(phrase("still")) }
+  while desk.can_add(phrase_named("still")) { desk.add(phrase_named("still")) }
 
   before = desk.exchange.poems.size
   desk.send()

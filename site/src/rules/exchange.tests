@@ -2,16 +2,11 @@ import ./closeness { hope }
 import ./glossary { meaning }
 import ./phrase { Subject }
 import ./reading { images_in }
-import ./samples { haiku, poem_on }
+import ./samples { bell_and_pine, haiku, poem_on }
+import ./saves { midway }
 
-// Sets up the middle of an exchange, which ends with the stranger's poem.
-fn midway(history: [Str], closeness: Closeness = 5) -> Exchange {
-  poems = history.map(it => haiku(it))
-  Exchange { stranger: :baker, pattern: :haiku, seed: 7, poems, closeness, ending: none }
-}
-
-fn with_both_words(closeness: Closeness) -> Exchange {
-  midway(["bell - longing", "pine - promise", "fox - gladness"], closeness: closeness)
+fn with_bell_and_pine(closeness: Closeness) -> Exchange {
+  midway(bell_and_pine + ["fox - gladness"], closeness: closeness)
 }
 
 fn Exchange.latest_says(self) -> List<Feeling> {
@@ -45,7 +40,7 @@ test "a reply with two plain feelings is refused, on one line or on two" {
 }
 
 test "an invitation is accepted in your own images, and then nothing more can be left" {
-  var exchange = with_both_words(whole_bow)
+  var exchange = with_bell_and_pine(whole_bow)
   exchange.reply(haiku("pine - bell"))
   expect exchange.ending == Ending.meeting(Meeting { place: :pine, hour: :bell, proposer: :you })
   expect exchange.latest_message() == :invitation(:pine, :bell)
@@ -68,13 +63,13 @@ test "an invitation with two promises or two longings is accepted at its own pla
 }
 
 test "an invitation that comes too soon is met with doubt" {
-  var exchange = with_both_words(whole_bow - 1)
+  var exchange = with_bell_and_pine(whole_bow - 1)
   exchange.reply(haiku("fox pine bell"))
   expect exchange.ending is none and exchange.latest_says().has(:doubt)
 }
 
 test "the stranger asks if you don't, and a promise says yes" {
-  var exchange = with_both_words(whole_bow)
+  var exchange = with_bell_and_pine(whole_bow)
   exchange.reply(haiku("- fox -"))
   expect exchange.ending is none and exchange.latest_message() == :invitation(:pine, :bell)
 
@@ -139,7 +134,7 @@ test "a saved invitation of the stranger's can be read only if the bow is whole"
 }
 
 test "the stranger leaves the first chance of asking to you" {
-  var exchange = with_both_words(whole_bow - 1)
+  var exchange = with_bell_and_pine(whole_bow - 1)
   exchange.reply(haiku("fox moth wonder"))
   expect exchange.closeness == whole_bow and exchange.latest_message() is :feeling(_)
 }
@@ -175,7 +170,7 @@ test "a wary stranger confides doubt in place of longing" {
 }
 
 test "parting is a warning in plain words, and a farewell as an image alone" {
-  var exchange = with_both_words(10)
+  var exchange = with_bell_and_pine(10)
   exchange.reply(haiku("fox boat parting"))
   expect exchange.ending is none
   exchange.reply(haiku("- boat -"))

@@ -1,12 +1,9 @@
 import json
 import ./samples { haiku }
+import ./saves { midway, saved_midway }
 
-// Loads an exchange with the nurse, whose other fields are in `rest` as JSON.
-fn saved(history: [Str], rest: Str = `"closeness":15,"teaches_from":1`) -> Exchange {
-  poems = json.encode(history.map(names => haiku(names)))
-  json.decode<Exchange>(
-    `{"stranger":"nurse","pattern":"haiku","seed":7,"poems":` + "{poems},{rest}\}"
-  )
+fn with_nurse(history: [Str], closeness: Int = 15) -> Exchange {
+  midway(history, closeness: closeness, stranger: :nurse)
 }
 
 // Lists each lesson with the number of its poem, as in "sorrow > sorrow, given in 2".
@@ -27,10 +24,12 @@ test "a lesson points to the first miss until the hope is first given, and keeps
   var history: List<Str> = [
     "moth fox sorrow", "moth heron comfort", "- - wonder", "- - fox", "- - fox",
   ]
-  expect learned(saved(history)) == ["sorrow > sorrow, missed in 2", "wonder > sorrow, given in 4"]
+  expect learned(with_nurse(history))
+    == ["sorrow > sorrow, missed in 2", "wonder > sorrow, given in 4"]
 
   history += ["fox - heron", "- - fox"]
-  expect learned(saved(history)) == ["sorrow > sorrow, missed in 2", "wonder > sorrow, given in 4"]
+  expect learned(with_nurse(history))
+    == ["sorrow > sorrow, missed in 2", "wonder > sorrow, given in 4"]
 
   // After it is given, each hope is missed and given again, and the fox is turned.
   for more in [
@@ -41,44 +40,50 @@ test "a lesson points to the first miss until the hope is first given, and keeps
     ["- - sorrow", "- - doubt"],
   ] {
     history += more
-    expect learned(saved(history)) == ["sorrow > sorrow, given in 8", "wonder > sorrow, given in 4"]
+    expect learned(with_nurse(history))
+      == ["sorrow > sorrow, given in 8", "wonder > sorrow, given in 4"]
   }
 }
 
 test "a reply that says parting misses the hope that it ends on, and a goodbye still teaches" {
-  expect learned(saved(["- fox sorrow", "moth parting fox", "- - doubt"]))
+  expect learned(with_nurse(["- fox sorrow", "moth parting fox", "- - doubt"]))
     == ["sorrow > sorrow, missed in 2"]
 
-  var exchange = saved(["- boat parting", "- - -", "- fox sorrow"])
+  var exchange = with_nurse(["- boat parting", "- - -", "- fox sorrow"])
   exchange.reply(haiku("boat - fox"))
   expect exchange.ending is some(:farewell(_))
     and learned(exchange) == ["sorrow > sorrow, missed in 4"]
 }
 
-const both_words: [Str] = ["bell - longing", "- - wonder", "pine - promise", "- - wonder"]
-const both_missed: List<Text> = ["longing > promise, missed in 2", "promise > longing, missed in 4"]
+// The bell comes to mean longing and the pine promise, and each reply misses their hope.
+const two_misses: [Str] = ["bell - longing", "- - wonder", "pine - promise", "- - wonder"]
+
+const their_lessons: List<Text> = [
+  "longing > promise, missed in 2",
+  "promise > longing, missed in 4",
+]
 
 test "a reply to their invitation teaches nothing, whether or not it is a yes" {
-  var exchange = saved(both_words + ["- bell pine"])
+  var exchange = with_nurse(two_misses + ["- bell pine"])
   expect learned_hope(exchange) is none
   exchange.reply(haiku(each("- - pine", "pine moth gladness", "- - bell", "- pine bell")))
-  expect learned(exchange) == both_missed
+  expect learned(exchange) == their_lessons
 }
 
 test "an invitation of yours teaches only if it comes too soon" {
   theirs = each("- - bell", "- - doubt")
-  var accepted = saved(both_words + [theirs])
+  var accepted = with_nurse(two_misses + [theirs])
   accepted.reply(haiku("bell - pine"))
-  expect accepted.ending is some(:meeting(_)) and learned(accepted) == both_missed
+  expect accepted.ending is some(:meeting(_)) and learned(accepted) == their_lessons
 
-  var early = saved(both_words + ["- - bell"], rest: `"closeness":14,"teaches_from":1`)
+  var early = with_nurse(two_misses + ["- - bell"], closeness: 14)
   early.reply(haiku("bell - pine"))
-  expect learned(early) == ["longing > promise, given in 6", both_missed[1]]
+  expect learned(early) == ["longing > promise, given in 6", their_lessons[1]]
 }
 
 test "the replies in an older save teach nothing, even after the next one has" {
-  var exchange =
-    saved(["- fox sorrow", "- - fox", "- - wonder", "- - fox", "- - fox"], rest: `"closeness":9`)
+  history = ["- fox sorrow", "- - fox", "- - wonder", "- - fox", "- - fox"]
+  var exchange = saved_midway(history, closeness: 9, stranger: :nurse).under_earlier_rules().load()
   expect learned(exchange) == [] and learned_hope(exchange) is none
   exchange.reply(haiku("fox - wonder"))
   expect learned(json.decode<Exchange>(json.encode(exchange))) == ["sorrow > sorrow, missed in 6"]

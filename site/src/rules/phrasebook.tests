@@ -1,4 +1,4 @@
-fn all_phrases() -> List<Phrase> { all_subjects().flat_map(subject => phrases_about(subject)) }
+pub fn all_phrases() -> List<Phrase> { all_subjects().flat_map(subject => phrases_about(subject)) }
 
 fn words_of(text: Str) -> List<Text> {
   bare = text.lower_ascii().replace(",", "").replace("?", "")

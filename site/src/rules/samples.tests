@@ -1,6 +1,6 @@
-// Short ways to write poems in the tests of the rules.
+// Short ways to write poems and histories, which all of the tests share.
 import ./phrase { Feeling, Image, Phrase, Subject }
-import ./phrasebook { all_subjects, phrases_about }
+import ./phrasebook { all_phrases, phrases_about }
 import ./poem { Line, Pattern, Poem, syllables }
 
 fn subject_named(name: Str) -> Subject {
@@ -24,8 +24,7 @@ pub fn poem_on(subjects: [Subject], pattern: Pattern = :haiku) -> Poem {
 }
 
 pub fn phrase_named(text: Str) -> Phrase {
-  known = all_subjects().flat_map(subject => phrases_about(subject))
-  known.first_where(it => it.text == text) else panic("there is no phrase {text}")
+  all_phrases().first_where(it => it.text == text) else panic("there is no phrase {text}")
 }
 
 // Makes a poem that has one phrase to a line, from its words, with " / " between the lines.
@@ -55,3 +54,6 @@ pub fn haiku(names: Str) -> Poem {
   if not poem.keeps(:haiku) { panic("{names} doesn't fit in a haiku") }
   poem
 }
+
+// After these two poems, the bell means longing and the pine promise, as an invitation needs.
+pub const bell_and_pine: [Str] = ["bell - longing", "pine - promise"]

@@ -1,5 +1,5 @@
 import test_tabs { BrowserTab, css }
-import ../playing { draft_lines, learned_lines, open_having_learned, open_midway, send, write }
+import ../playing { draft_lines, learned_lines, open_earlier_save, open_midway, send, write }
 import ../rules/stranger { Stranger }
 
 with test_tabs
@@ -13,8 +13,9 @@ const history: [Str] = [
   "moth fox wonder",
 ]
 
+// Nothing has been learned in this save, so the glossary is the book's last page.
 fn open_glossary() -> BrowserTab {
-  tab = open_midway(history)
+  tab = open_earlier_save(history)
   tab.click("The book so far")
   tab
 }
@@ -188,7 +189,7 @@ const nurses_lines: List<Text> = [
 ]
 
 fn open_after_second_try() -> BrowserTab {
-  tab = open_having_learned(nurses_history, stranger: :nurse)
+  tab = open_midway(nurses_history, stranger: :nurse)
   send(tab, ["fox eyes in the ferns", "the falls talk on in the dark", "the water goes on"])
   tab
 }
@@ -235,7 +236,7 @@ test "all eight lines are in sight at once, on a phone and on a laptop" {
   (width, height) = each((390, 700), (1366, 768))
   endings = ["wonder", "gladness", "sorrow", "comfort", "doubt", "apology", "longing", "promise"]
   poems = endings.flat_map(feeling => ["- - {feeling}", "- - -"]) + ["- - sorrow"]
-  tab = open_having_learned(poems.map(it => it[..]))
+  tab = open_midway(poems.map(it => it[..]))
   tab.set_reduced_motion(true)
   tab.resize(width, height)
   tab.click("The book so far")

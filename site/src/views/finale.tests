@@ -1,10 +1,8 @@
 import test_tabs { BrowserTab, css, open_tab }
 import ../playing { open_midway, open_when_asked, send, write }
-import ../rules/phrasebook { all_subjects, phrases_about }
+import ../rules/samples { bell_and_pine, phrase_named }
 
 with test_tabs
-
-const both_words: [Str] = ["bell - longing", "pine - promise", "moth fox gladness"]
 
 const invitation: [Str] = [
   "after the last bell",
@@ -13,7 +11,7 @@ const invitation: [Str] = [
 ]
 
 test "your invitation sets the hour and the place, and a second walker comes" {
-  tab = open_midway(both_words, closeness: 15)
+  tab = open_midway(bell_and_pine + ["moth fox gladness"], closeness: 15)
   expect tab.count(css(".walker")) == 1
   write(tab, invitation)
   expect tab.is_visible("This asks them to meet you.")
@@ -26,7 +24,7 @@ test "your invitation sets the hour and the place, and a second walker comes" {
 }
 
 test "the stranger's invitation can be accepted as the hint says" {
-  tab = open_midway(both_words, closeness: 15)
+  tab = open_midway(bell_and_pine + ["moth fox gladness"], closeness: 15)
   send(tab, ["a fox stops to drink", "a pale bow over the pool", "the water goes on"])
   expect tab.has_text(css(".letter .margin p"), "They are asking.")
   tab.click("Hint")
@@ -55,7 +53,7 @@ test "if your yes turns an image, the last screen, the book and the download nam
 }
 
 test "if they asked twice, the ending names the invitation that you accepted" {
-  history = ["bell - longing", "pine - promise", "- bell pine", "- bell -", "- bell pine"]
+  history = bell_and_pine + ["- bell pine", "- bell -", "- bell pine"]
   tab = open_midway(history, closeness: 15)
   send(tab, ["the water goes on", "a bell across the valley", "I will not vanish"])
   expect tab.has_text(css(".finale"), "But in poem 5 the bell was longing")
@@ -94,10 +92,9 @@ test "a farewell is flagged before it is left, and puts out the moonbow" {
 
 // Returns what each line of their last poem says, in plain words or by the gloss of its image.
 fn last_feelings(tab: BrowserTab) -> List<Text> {
-  known = all_subjects().flat_map(subject => phrases_about(subject))
   gloss = tab.texts(css(".finale > small"))[0]
   tab.texts(css(".finale .verse p")).filter_map(line => {
-    match (try known.first_where(phrase => phrase.text == line)).subject {
+    match phrase_named(line).subject {
       :feeling(feeling) => some(Text(feeling.name))
       :image(image) => some(Text((try gloss.cut_text("{image.name}: ").1).cut(' ').0))
       :scenery => none
@@ -108,7 +105,7 @@ fn last_feelings(tab: BrowserTab) -> List<Text> {
 test "a farewell answers your doubt with sorrow, and not with a promise" {
   (third, said) =
     each(("fox - -", "sorrow sorrow parting"), ("fox - sorrow", "sorrow parting parting"))
-  history = ["bell - longing", "pine - promise", third] + List.filled(14, "moth - wonder")
+  history = bell_and_pine + [third] + List.filled(14, "moth - wonder")
   tab = open_midway(history, closeness: 10)
   send(tab, ["a moth on my sleeve", "the falls talk on in the dark", "my courage falters"])
   expect last_feelings(tab).join(" ") == said
@@ -121,7 +118,7 @@ test "the landscape shows each image that has a meaning, with what it means now"
 }
 
 test "starting over asks first" {
-  tab = open_midway(both_words)
+  tab = open_midway(bell_and_pine + ["moth fox gladness"])
   tab.click("Start over")
   tab.click("Keep writing")
   expect tab.texts(css("h1")) == ["The second night"]
@@ -131,7 +128,7 @@ test "starting over asks first" {
 }
 
 test "a question left open in one tab can't give up an exchange begun in another" {
-  tab = open_midway(both_words)
+  tab = open_midway(bell_and_pine + ["moth fox gladness"])
   tab.click("Start over")
   other = open_tab("/")
   other.click("Start over")

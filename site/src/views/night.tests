@@ -1,5 +1,8 @@
 import test_tabs { BrowserTab, css }
-import ../playing { load, open_midway, write }
+import ../playing { load, on_desk, open_midway, write }
+import ../rules/phrase { Feeling }
+import ../rules/samples { bell_and_pine }
+import ../rules/saves { SavedExchange, saved_midway }
 
 with test_tabs
 
@@ -7,8 +10,9 @@ with test_tabs
 fn open_on_laptop(is_crowded: Bool) -> BrowserTab {
   tab = open_midway(["moth fox sorrow"])
   if is_crowded {
-    history: [Str] = ["bell - longing", "pine - promise", "moth+fox bell+heron doubt"]
-    load(tab, history, `"closeness":8,"answered":"gladness"`, stranger: :nurse)
+    saved =
+      saved_midway(bell_and_pine + ["moth+fox bell+heron doubt"], closeness: 8, stranger: :nurse)
+    load(tab, on_desk(SavedExchange { ..saved, answered: Feeling.gladness }))
     write(tab, ["a fox", "a moth", "a pine", "a bell", "white plum", "gray heron"])
   }
 

@@ -1,6 +1,6 @@
 import json
-import test_tabs { BrowserTab, css, open_tab }
-import ../playing { draft_lines, open_midway, send, write }
+import test_tabs { BrowserTab, css }
+import ../playing { draft_lines, open_midway, open_save, saved_text, send, write }
 import ../rules/games { play }
 import ../rules/keepsakes { Keepsakes }
 
@@ -67,10 +67,7 @@ fn open_with_books(count: Int) -> BrowserTab {
   var desk = play(:nurse, :haiku, 4, 4)[2]
   desk.clear()
   shelf = List.filled_by(count, at => books[min(at, 1)])
-  tab = open_tab("/")
-  tab.store(:unsent, "waterfall", json.encode(Keepsakes { desk, shelf }))
-  tab.reload()
-  tab
+  open_save(json.encode(Keepsakes { desk, shelf }))
 }
 
 test "a night offers the shelf whenever it has a book" {
@@ -84,7 +81,7 @@ test "a shelved book can be read and downloaded during a night, which is left as
   tab = open_with_books(2)
   tab.click("Hint")
   write(tab, ["a fox stops to drink"])
-  (screen, saved) = (tab.screen(), tab.stored(:unsent, "waterfall"))
+  (screen, saved) = (tab.screen(), saved_text(tab))
 
   tab.click("Your shelf")
   expect tab.texts(css(".shelf small")) == ["A farewell, in 19 poems", "A meeting, in 5 poems"]
@@ -98,7 +95,7 @@ test "a shelved book can be read and downloaded during a night, which is left as
   tab.click("Back to your poem")
 
   expect draft_lines(tab) == ["a fox stops to drink", "", ""]
-  expect tab.screen() == screen and tab.stored(:unsent, "waterfall") == saved
+  expect tab.screen() == screen and saved_text(tab) == saved
 }
 
 test "the keyboard goes to the shelf and into a book, and comes back to where it was" {

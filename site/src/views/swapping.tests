@@ -1,6 +1,6 @@
 // The button that makes a draft's first and last lines change places.
 import test_tabs { BrowserTab, css, open_tab }
-import ../playing { draft_lines, open_having_learned, open_midway, write }
+import ../playing { draft_lines, open_midway, saved_text, write }
 
 with test_tabs
 
@@ -21,7 +21,7 @@ fn begin(pattern: Str) -> BrowserTab {
 test "a swap makes a draft give their hope, and it is left in its new order" {
   (swaps, moonbow) = each((false, 8), (true, 12))
   theirs = "the water goes on / the falls talk on in the dark / a fox stops to drink"
-  tab = open_having_learned(["moth fox sorrow", "moth heron comfort", theirs], closeness: 8)
+  tab = open_midway(["moth fox sorrow", "moth heron comfort", theirs], closeness: 8)
   expect tab.texts(css(".letter .verse p")) == ["the water goes on", falls, "a fox stops to drink"]
   lines: List<Text> = ["a heron stands still", falls, "fox eyes in the ferns"]
   write(tab, lines.map(it => it[..]))
@@ -46,7 +46,7 @@ test "a swap makes a draft give their hope, and it is left in its new order" {
 
 test "after a swap, a plain feeling settles on the image that now comes before it" {
   theirs = "a moth on my sleeve / a fox curled beneath the ledge / grief walks me up here"
-  tab = open_having_learned([theirs], closeness: 4)
+  tab = open_midway([theirs], closeness: 4)
   write(tab, ["the moth dries its wings", "let me carry half of it", "a heron stands still"])
   expect notes(tab).has("The moth will come to mean comfort.")
   tab.click(swap)
@@ -91,11 +91,11 @@ test "the keyboard swaps and swaps back, and a second tab and a reload both see 
 
 // The button has to be dimmed, and a press has to leave the screen, the save and the focus alone.
 fn press_in_vain(tab: BrowserTab) {
-  (screen, saved) = (tab.screen(), tab.stored(:unsent, "waterfall"))
+  (screen, saved) = (tab.screen(), saved_text(tab))
   tab.focus(swap)
   tab.press("enter")
   expect is_dimmed(tab) and tab.is_focused(swap)
-  expect tab.screen() == screen and tab.stored(:unsent, "waterfall") == saved
+  expect tab.screen() == screen and saved_text(tab) == saved
 }
 
 test "an empty draft has no such button, and with only a middle line it is dimmed" {
