@@ -1,16 +1,14 @@
 import json
 import test_tabs { BrowserTab, css }
 import ./playing {
-  hint, learned_lines, load, open_earlier_save, open_midway, open_when_asked, saved_text, send,
-  write,
+  draft_notes, hint, learned_lines, load, open_earlier_save, open_midway, open_when_asked,
+  saved_text, send, write,
 }
 import ./rules/keepsakes { Keepsakes }
 import ./rules/samples { bell_and_pine }
 import ./rules/stranger { Stranger }
 
 with test_tabs
-
-fn preview_of(tab: BrowserTab) -> List<Text> { tab.texts(css(".draft .margin p")) }
 
 test "their images are glossed by the poem that gave each its meaning" {
   tab = open_midway(["fox - doubt", "fox - wonder", "moth fox heron"])
@@ -28,12 +26,12 @@ test "the margins follow a draft as it echoes, turns and ignores" {
   tab = open_midway(["moth heron sorrow"])
   write(tab, ["a fox"])
   expect tab.texts(css(".stance")) == ["ignored", "ignored"]
-  expect preview_of(tab)
+  expect draft_notes(tab)
     == ["The fox has no meaning yet.", "So far, it says nothing that they can answer."]
 
   write(tab, ["lean on me", "gray heron"])
   expect tab.texts(css(".stance")) == ["ignored", "echoed"]
-  expect preview_of(tab) == [
+  expect draft_notes(tab) == [
     "The fox will come to mean comfort.",
     "The heron says sorrow.",
     "It ends on sorrow, so that is what they will answer.",
@@ -41,7 +39,7 @@ test "the margins follow a draft as it echoes, turns and ignores" {
 
   tab.click("Take back “a fox”")
   expect tab.texts(css(".stance")) == ["ignored", "turned"]
-  expect preview_of(tab)[0] == "The heron will turn from sorrow to comfort."
+  expect draft_notes(tab)[0] == "The heron will turn from sorrow to comfort."
 }
 
 test "the next night says how your poem was read, and why the moonbow grew" {
@@ -86,7 +84,7 @@ test "an invitation that is too soon is flagged before it is left, and explained
   tab = open_midway(bell_and_pine + ["moth heron doubt"], closeness: 10)
   expect tab.texts(css(".next")) == ["To meet by the ninth night, you still need the whole bow."]
   write(tab, ["after the last bell", "one pine clinging to the cliff"])
-  expect preview_of(tab)[2] == "This asks them to meet you, though the moonbow isn't whole."
+  expect draft_notes(tab)[2] == "This asks them to meet you, though the moonbow isn't whole."
   send(tab, ["the water goes on"])
   expect tab.has_text(css(".letter .margin p"), "but it is too soon")
   expect tab.is_visible("You ignored their images, but met their hope without a plain word.")
@@ -178,7 +176,7 @@ test "before a hope is learned, the Hint is a clue, and the notes don't depend o
   tab = open_midway(["moth fox sorrow"], stranger: stranger)
   expect hint(tab) == if stranger == :nurse { nurses_sorrow } else { clue(stranger, :sorrow) }
   write(tab, comforting)
-  expect preview_of(tab) == [
+  expect draft_notes(tab) == [
     "The moth has no meaning yet.",
     "The heron will come to mean comfort.",
     "It ends on comfort, so that is what they will answer.",
@@ -189,7 +187,7 @@ test "one hope's lesson says nothing of another, though both are for the same fe
   tab = open_midway(["moth fox sorrow", "moth heron comfort", "- - wonder"], stranger: :nurse)
   expect hint(tab) == clue(:nurse, :wonder)
   write(tab, ["fox eyes in the ferns"])
-  expect preview_of(tab)
+  expect draft_notes(tab)
     == ["The fox says sorrow.", "It ends on sorrow, so that is what they will answer."]
 }
 
@@ -201,7 +199,7 @@ test "a learned hope is named, after a reload too, and a note says when a draft 
   expect hint(tab) == "They hope for sorrow."
 
   write(tab, ["fox eyes in the ferns", "the falls talk on in the dark", "the water goes on"])
-  expect preview_of(tab) == [
+  expect draft_notes(tab) == [
     "The fox says sorrow.",
     "This is what they hope for.",
     "It ends on sorrow, so that is what they will answer.",
@@ -213,7 +211,7 @@ test "a learned hope is named, after a reload too, and a note says when a draft 
   ] {
     tab.click("Clear")
     write(tab, ungiving)
-    expect not preview_of(tab).has("This is what they hope for.")
+    expect not draft_notes(tab).has("This is what they hope for.")
   }
 }
 
@@ -240,7 +238,7 @@ test "their invitation has its own Hint and never brings that note, whatever has
   tab = open_midway(history, closeness: 15, stranger: :clockmaker)
   expect hint(tab) == "To say yes, end your poem on promise, and don't say parting."
   write(tab, ["the pine leans closer"])
-  expect preview_of(tab) == ["The pine says promise.", "This says yes."]
+  expect draft_notes(tab) == ["The pine says promise.", "This says yes."]
 }
 
 test "a save edited so that they hope for nothing still plays, and teaches nothing" {

@@ -6,6 +6,15 @@ import ./rules/samples { bell_and_pine, phrase_named }
 import ./rules/saves { SavedExchange, saved_midway }
 import ./rules/stranger { Stranger }
 
+pub const leave = "Leave it under the stone"
+
+// These fill the three lines of a haiku, and end on comfort.
+pub const full_draft: [Str] = [
+  "a heron stands still",
+  "let me carry half of it",
+  "ink blurred by the mist",
+]
+
 // Puts this text in place of all that is saved, and reloads the page.
 pub fn load(tab: BrowserTab, save: Str, area: TabStorageArea = :unsent) {
   tab.store(area, "waterfall", save)
@@ -40,6 +49,21 @@ pub fn open_when_asked() -> BrowserTab {
   open_midway(bell_and_pine + ["- bell pine"], closeness: 15)
 }
 
+// Nothing may be moving while it is measured, and with fewer frames a wait is over sooner.
+pub fn set_window(tab: BrowserTab, width: Int, height: Int) {
+  tab.set_reduced_motion(true)
+  tab.set_frame_rate(10)
+  tab.resize(width, height)
+}
+
+// Opens the first night in a window of this size, and picks these phrases.
+pub fn open_at(width: Int, height: Int, draft: [Str] = []) -> BrowserTab {
+  tab = open_midway(["moth fox sorrow"])
+  set_window(tab, width, height)
+  write(tab, draft)
+  tab
+}
+
 // Opens a phrase's tab, and returns the label of its button.
 pub fn look_up(tab: BrowserTab, text: Str) -> Text {
   phrase = phrase_named(text)
@@ -54,7 +78,7 @@ pub fn write(tab: BrowserTab, texts: [Str]) {
 
 pub fn send(tab: BrowserTab, texts: [Str]) {
   write(tab, texts)
-  tab.click("Leave it under the stone")
+  tab.click(leave)
 }
 
 // Opens the Hint, which has to be closed, and reads it.
@@ -75,6 +99,8 @@ pub fn learned_lines(tab: BrowserTab) -> List<Text> {
 pub fn draft_lines(tab: BrowserTab) -> List<Text> {
   [1, 2, 3].map(line => tab.texts(css(".line:nth-of-type({line}) .placed")).join(" "))
 }
+
+pub fn draft_notes(tab: BrowserTab) -> List<Text> { tab.texts(css(".draft .margin p")) }
 
 // Taps whatever is at this point of the window.
 pub fn tap_at(tab: BrowserTab, x: F64, y: F64) {

@@ -1,6 +1,6 @@
 // What the page says while the stranger is asking, and the meeting that comes of it.
 import test_tabs { BrowserTab, css }
-import ../playing { open_midway, write }
+import ../playing { draft_notes, open_midway, write }
 
 with test_tabs
 
@@ -12,8 +12,6 @@ fn open_after(theirs: Str) -> BrowserTab {
   history: [Str] = ["moth - longing", "boat - promise", "pine - longing", "fox - promise"]
   open_midway(history + [theirs], closeness: 15)
 }
-
-fn last_note(tab: BrowserTab) -> Text? { tab.texts(css(".draft .margin p")).last() }
 
 test "the caption names their own two images while they are asking, and only then" {
   expect open_after(asking).texts(css(".next"))
@@ -34,7 +32,7 @@ test "the note on a yes says whether it moves the hour, the place or both" {
   )
   tab = open_after(asking)
   write(tab, [first, falls, last])
-  expect last_note(tab) == note
+  expect draft_notes(tab).last() == note
   tab.click("Leave it under the stone")
   expect tab.has_text(css(".finale"), "the {hour} was longing and the {place} was a promise")
 }
@@ -42,9 +40,9 @@ test "the note on a yes says whether it moves the hour, the place or both" {
 test "a swap can move the hour, and the note says so" {
   tab = open_after(asking)
   write(tab, ["a moth on my sleeve", "a fox curled beneath the ledge", "wind high in the pine"])
-  expect last_note(tab) == "This says yes."
+  expect draft_notes(tab).last() == "This says yes."
   tab.click("Swap first and last")
-  expect last_note(tab) == "This says yes, but at another hour."
+  expect draft_notes(tab).last() == "This says yes, but at another hour."
   tab.click("Leave it under the stone")
   expect tab.has_text(
     css(".finale"),

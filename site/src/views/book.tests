@@ -1,6 +1,9 @@
 import test_tabs { BrowserTab, css }
-import ../playing { draft_lines, learned_lines, open_earlier_save, open_midway, send, write }
+import ../playing {
+  draft_lines, learned_lines, open_earlier_save, open_midway, send, set_window, write,
+}
 import ../rules/stranger { Stranger }
+import ./measuring { foot_of, is_in_sight, top_of }
 
 with test_tabs
 
@@ -49,11 +52,10 @@ test "each glossary entry opens the book at its poem" {
   }
 }
 
-// Whether all of an element is in the book's window, and clear of the buttons at its foot.
-fn is_in_sight(tab: BrowserTab, selector: Str) -> Bool {
-  (box, book) = (tab.bounding_box(css(selector)), tab.bounding_box(css(".book")))
-  foot = min(book.y + book.height, tab.bounding_box(css(".book nav")).y)
-  box.y >= book.y and box.y + box.height <= foot
+// What is in sight of a page is inside the book's window, and clear of the buttons at its foot.
+fn is_on_open_page(tab: BrowserTab, selector: Str) -> Bool {
+  foot = min(foot_of(tab, css(".book")), top_of(tab, css(".book nav")))
+  is_in_sight(tab, css(selector), top_of(tab, css(".book")), foot)
 }
 
 // Each poem gives an image its meaning, which makes a glossary that a small screen has to scroll.
@@ -68,27 +70,26 @@ test "on a phone that is held sideways, a glossary entry shows its own poem" {
   tab.resize(667, 330)
   tab.click("The book so far")
   tab.click("poem 3")
-  expect is_in_sight(tab, ".marked .verse")
+  expect is_on_open_page(tab, ".marked .verse")
 }
 
 test "on any screen, a page opens at its top, and a glossary entry at its poem" {
   set_time_limit(120s)
   (width, height) = each((320, 480), (667, 330), (844, 300), (1280, 800))
   tab = open_midway(long_history)
-  tab.set_reduced_motion(true)
-  tab.resize(width, height)
+  set_window(tab, width, height)
   tab.click("The book so far")
   for number in 1..=long_history.size {
-    expect is_in_sight(tab, ".pages h2")
+    expect is_on_open_page(tab, ".pages h2")
     tab.click("poem {number}")
-    expect is_in_sight(tab, ".marked .verse")
+    expect is_on_open_page(tab, ".marked .verse")
     tab.click("Glossary")
   }
 
   while not tab.is_visible("left at the waterfall") {
     tab.scroll_by(css(".book"), 0.0, 1000.0)
     tab.click("Previous page")
-    expect is_in_sight(tab, ".pages h2")
+    expect is_on_open_page(tab, ".pages h2")
   }
 }
 
@@ -96,8 +97,7 @@ test "on a phone, the glossary's entries are evenly spaced across the join of it
   set_time_limit(120s)
   count = each(3, 4, 7)
   tab = open_midway(long_history[..count] + if count == 4 { ["- - -"] } else { [] })
-  tab.set_reduced_motion(true)
-  tab.resize(390, 700)
+  set_window(tab, 390, 700)
   tab.click("The book so far")
   boxes = tab.bounding_boxes(css(".definition"))
   gaps = List.filled_by(count - 1, at => boxes[at + 1].y - boxes[at].y - boxes[at].height)
@@ -237,9 +237,8 @@ test "all eight lines are in sight at once, on a phone and on a laptop" {
   endings = ["wonder", "gladness", "sorrow", "comfort", "doubt", "apology", "longing", "promise"]
   poems = endings.flat_map(feeling => ["- - {feeling}", "- - -"]) + ["- - sorrow"]
   tab = open_midway(poems.map(it => it[..]))
-  tab.set_reduced_motion(true)
-  tab.resize(width, height)
+  set_window(tab, width, height)
   tab.click("The book so far")
   expect learned_lines(tab).size == 8
-  expect is_in_sight(tab, ".lessons") and not tab.overflows_horizontally(css(".book"))
+  expect is_on_open_page(tab, ".lessons") and not tab.overflows_horizontally(css(".book"))
 }

@@ -1,19 +1,10 @@
 // "Clear" asks nothing, so it has to be hard to press by mistake and easy to press on purpose.
 import test_tabs { BrowserTab, css, wait }
-import ../playing { draft_lines, open_midway, tap_at, write }
+import ../playing { draft_lines, full_draft, open_at, tap_at }
 
 with test_tabs
 
 const swap = "Swap first and last"
-
-fn open_full_draft(width: Int, height: Int) -> BrowserTab {
-  tab = open_midway(["moth fox sorrow"])
-  tab.set_reduced_motion(true)
-  tab.set_frame_rate(10)
-  tab.resize(width, height)
-  write(tab, ["a heron stands still", "let me carry half of it", "ink blurred by the mist"])
-  tab
-}
 
 // The pause keeps each tap from being taken for the second half of a double one.
 fn tap_after_a_pause(tab: BrowserTab, x: F64, y: F64) {
@@ -24,7 +15,7 @@ fn tap_after_a_pause(tab: BrowserTab, x: F64, y: F64) {
 test "a tap just right of the swap keeps the draft, and one just off the middle of Clear empties it" {
   set_time_limit(120s)
   down = each(-10.0, 10.0)
-  tab = open_full_draft(390, 700)
+  tab = open_at(390, 700, draft: full_draft)
   words = tab.bounding_box(swap)
   for right in [10.0, 16.0] {
     tap_after_a_pause(tab, words.x + words.width + right, words.y + words.height / 2.0)
@@ -39,7 +30,7 @@ test "a tap just right of the swap keeps the draft, and one just off the middle 
 test "at any size, no tap within 16 px of the swap clears, and each button is 24 px tall" {
   set_time_limit(120s)
   (width, height) = each((320, 568), (390, 700), (667, 375), (844, 390), (1366, 768))
-  tab = open_full_draft(width, height)
+  tab = open_at(width, height, draft: full_draft)
   for button in tab.bounding_boxes(css(".draft header button")) {
     expect button.height >= 24.0 and button.y >= 0.0
     expect not tab.bounding_boxes(css(".line")).any(line => line.overlaps(button))

@@ -1,9 +1,8 @@
 import test_tabs { BrowserTab, css, open_tab, wait }
-import ../playing { draft_lines, open_midway, send, write }
+import ../playing { draft_lines, full_draft, leave, open_at, open_midway, send, set_window, write }
+import ./measuring { foot_of, is_in_sight }
 
 with test_tabs
-
-const leave = "Leave it under the stone"
 
 test "a reply can be left only when every line has its syllables" {
   tab = open_midway(["moth heron sorrow"])
@@ -130,10 +129,7 @@ test "phrases that share a line are two word spaces apart, with nothing put betw
   set_time_limit(120s)
   (width, type_size) = each((390, 17.6), (1366, 20.8))
   two_spaces = 2.0 * 0.32 * type_size  // A wide typeface's space is 0.32 em.
-  tab = open_midway(["moth fox sorrow"])
-  tab.set_reduced_motion(true)
-  tab.resize(width, 700)
-  write(tab, ["white plum", "a young fox"])
+  tab = open_at(width, 700, draft: ["white plum", "a young fox"])
   expect gap_between(tab, ".placed") >= two_spaces
 
   send(tab, ["the falls talk on in the dark", "the water goes on"])
@@ -149,97 +145,69 @@ test "phrases that share a line are two word spaces apart, with nothing put betw
   expect book.contains(`.pause { word-spacing: 0.55em }`)
 }
 
-fn open_on_phone(height: Int) -> BrowserTab {
-  tab = open_midway(["moth fox sorrow"])
-  tab.set_reduced_motion(true)
-  tab.resize(390, height)
-  write(tab, ["white plum", "a young fox"])
-  tab
+const first_line: [Str] = ["white plum", "a young fox"]
+
+// Scrolls until an element is just above `foot`.
+fn scroll_to_foot(tab: BrowserTab, target: Str, foot: F64) {
+  tab.scroll_by(css(".draft .slip"), 0.0, foot_of(tab, target) + 2.0 - foot)
 }
 
-// Scrolls until an element is just above the foot of the window.
-fn scroll_to_foot(tab: BrowserTab, selector: Str, height: Int) {
-  box = tab.bounding_box(css(selector))
-  tab.scroll_by(css(".draft .slip"), 0.0, box.y + box.height + 2.0 - F64(height))
-}
+fn foot_of_draft(tab: BrowserTab) -> F64 { foot_of(tab, css(".draft .slip")) }
 
-fn scroll_to_last_phrase(tab: BrowserTab, height: Int) {
-  scroll_to_foot(tab, ".phrase:last-child", height)
-}
-
-// Whether all of these elements are in the window, between its foot and `top`.
-fn are_in_sight(tab: BrowserTab, selector: Str, top: F64, height: Int) -> Bool {
-  tab.bounding_boxes(css(selector)).all(box => box.y >= top and box.y + box.height <= F64(height))
-}
-
-fn foot_of_draft(tab: BrowserTab) -> F64 {
-  slip = tab.bounding_box(css(".draft .slip"))
-  slip.y + slip.height
+fn height_of_footer(tab: BrowserTab) -> F64 {
+  tab.bounding_box(css(".evening > footer")).height.ceil()
 }
 
 test "on a phone, the last of the small words lands in sight, with or without the browser's bars" {
   set_time_limit(120s)
   height = each(700, 540)
-  tab = open_on_phone(height)
+  tab = open_at(390, height, draft: first_line)
   tab.click(css("[role=tab]:last-child"))
-  scroll_to_last_phrase(tab, height)
-  expect are_in_sight(tab, ".phrase:last-child", foot_of_draft(tab), height)
+  scroll_to_foot(tab, css(".phrase:last-child"), F64(height))
+  expect is_in_sight(tab, css(".phrase:last-child"), foot_of_draft(tab), F64(height))
 
   tab.click(css(".phrase:last-child"))
   expect draft_lines(tab) == ["white plum a young fox", "a pale bow over the pool", ""]
-  expect are_in_sight(tab, ".line", 0.0, height)
+  expect is_in_sight(tab, css(".line"), 0.0, F64(height))
 }
 
 test "at 390 by 700, the three lines, every tab and all of a tab's phrases are in sight at once" {
   set_time_limit(120s)
-  tab = open_on_phone(700)
+  tab = open_at(390, 700, draft: first_line)
   for number in 1..=tab.count(css("[role=tab]")) {
     tab.click(css("[role=tab]:nth-child({number})"))
-    scroll_to_last_phrase(tab, 700)
-    expect are_in_sight(tab, ".line", 0.0, 700)
-    expect are_in_sight(tab, ".tray button", foot_of_draft(tab), 700)
+    scroll_to_foot(tab, css(".phrase:last-child"), 700.0)
+    expect is_in_sight(tab, css(".line"), 0.0, 700.0)
+    expect is_in_sight(tab, css(".tray button"), foot_of_draft(tab), 700.0)
   }
 }
 
 // The footer is pinned to the foot of the window once a draft is full, and hides what is under it.
 test "at 390 by 700, they are in sight with a full draft too, above the button that leaves it" {
   set_time_limit(120s)
-  tab = open_on_phone(700)
+  tab = open_at(390, 700, draft: first_line)
   write(tab, ["the falls talk on in the dark", "the water goes on"])
-  foot = 700 - tab.bounding_box(css(".evening > footer")).height.ceil().to_int_clamped(0, 700)
+  foot = 700.0 - height_of_footer(tab)
   for number in 1..=tab.count(css("[role=tab]")) {
     tab.click(css("[role=tab]:nth-child({number})"))
-    scroll_to_last_phrase(tab, foot)
-    expect are_in_sight(tab, ".line", 0.0, foot) and are_in_sight(tab, ".primary", 0.0, 700)
-    expect are_in_sight(tab, ".tray button", foot_of_draft(tab), foot)
+    scroll_to_foot(tab, css(".phrase:last-child"), foot)
+    expect is_in_sight(tab, css(".line"), 0.0, foot)
+      and is_in_sight(tab, css(".primary"), 0.0, 700.0)
+    expect is_in_sight(tab, css(".tray button"), foot_of_draft(tab), foot)
   }
-}
-
-const full_draft: [Str] = [
-  "a heron stands still",
-  "let me carry half of it",
-  "ink blurred by the mist",
-]
-
-fn open_at(width: Int, height: Int, texts: [Str]) -> BrowserTab {
-  tab = open_midway(["moth fox sorrow"])
-  tab.set_reduced_motion(true)
-  tab.resize(width, height)
-  write(tab, texts)
-  tab
 }
 
 test "on a phone held sideways, your lines are in sight with the last phrase, and then theirs" {
   set_time_limit(120s)
   (width, height) = each((844, 390), (667, 375))
-  tab = open_at(width, height, full_draft[..2])
+  tab = open_at(width, height, draft: full_draft[..2])
   tab.click(css("[role=tab]:last-child"))
-  scroll_to_last_phrase(tab, height)
-  expect are_in_sight(tab, ".line", 0.0, height)
+  scroll_to_foot(tab, css(".phrase:last-child"), F64(height))
+  expect is_in_sight(tab, css(".line"), 0.0, F64(height))
 
   send(tab, full_draft[2..])
   expect tab.texts(css(".letter h2")) == ["Poem 3 · Theirs"]
-  expect are_in_sight(tab, ".verse p", 0.0, height)
+  expect is_in_sight(tab, css(".verse p"), 0.0, F64(height))
 }
 
 // The other phrases lie between the first and the last, so they can be brought there too.
@@ -247,15 +215,14 @@ test "on any phone held sideways, each tab's phrases come into sight with your l
   set_time_limit(120s)
   (width, height) = each((844, 390), (667, 375), (568, 320), (956, 440))
   lines = each(2, 3)
-  tab = open_at(width, height, full_draft[..lines])
-  footer = tab.bounding_box(css(".evening > footer")).height.ceil().to_int_clamped(0, height)
-  foot = if lines == 3 { height - footer } else { height }
+  tab = open_at(width, height, draft: full_draft[..lines])
+  foot = F64(height) - if lines == 3 { height_of_footer(tab) } else { 0.0 }
   for number in 1..=tab.count(css("[role=tab]")) {
     tab.click(css("[role=tab]:nth-child({number})"))
-    for phrase in [".phrase:first-child", ".phrase:last-child"] {
+    for phrase in [css(".phrase:first-child"), css(".phrase:last-child")] {
       scroll_to_foot(tab, phrase, foot)
-      expect are_in_sight(tab, ".line", 0.0, foot)
-      expect are_in_sight(tab, phrase, foot_of_draft(tab), foot)
+      expect is_in_sight(tab, css(".line"), 0.0, foot)
+      expect is_in_sight(tab, phrase, foot_of_draft(tab), foot)
     }
   }
 }
@@ -266,18 +233,16 @@ test "at any size, their answer is in sight without a scroll, even if it is thei
     each((844, 390), (667, 375), (568, 320), (390, 540), (390, 700), (960, 540), (1366, 768))
   poems = each(1, 17)
   tab = open_midway(List.filled(poems, "moth fox sorrow"[..]))
-  tab.set_reduced_motion(true)
-  tab.resize(width, height)
+  set_window(tab, width, height)
   send(tab, full_draft)
   expect tab.is_visible("Poem {poems + 2} · Theirs")
-  expect are_in_sight(tab, ".verse p", 0.0, height)
+  expect is_in_sight(tab, css(".verse p"), 0.0, F64(height))
 }
 
 test "at 390 by 700, the longest label and both buttons share one row without touching" {
   set_time_limit(120s)
   tab = open_midway(List.filled(17, "moth fox sorrow"[..]))
-  tab.set_reduced_motion(true)
-  tab.resize(390, 700)
+  set_window(tab, 390, 700)
   write(tab, ["white plum", "a young fox", "the falls talk on in the dark", "the water goes on"])
   expect tab.texts(css(".draft header > *")) == ["Poem 18 · Yours", "Swap first and last", "Clear"]
   row = tab.bounding_boxes(css(".draft header > *"))
@@ -288,10 +253,10 @@ test "at 390 by 700, the longest label and both buttons share one row without to
 
 test "on a phone, the draft doesn't hide the tab that the keyboard goes to" {
   set_time_limit(120s)
-  tab = open_on_phone(540)
+  tab = open_at(390, 540, draft: first_line)
   tab.click(css("[role=tab]:last-child"))
-  scroll_to_last_phrase(tab, 540)
+  scroll_to_foot(tab, css(".phrase:last-child"), 540.0)
   tab.press("home")
   expect tab.is_focused(css("[role=tab]:first-child"))
-  expect are_in_sight(tab, "[role=tab]:first-child", foot_of_draft(tab), 540)
+  expect is_in_sight(tab, css("[role=tab]:first-child"), foot_of_draft(tab), 540.0)
 }

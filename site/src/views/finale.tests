@@ -1,5 +1,5 @@
 import test_tabs { BrowserTab, css, open_tab }
-import ../playing { open_midway, open_when_asked, send, write }
+import ../playing { draft_notes, open_midway, open_when_asked, send, write }
 import ../rules/samples { bell_and_pine, phrase_named }
 
 with test_tabs
@@ -69,7 +69,7 @@ test "if your yes turns neither image, the ending names no poem" {
 test "a reply that says parting isn't a yes, though it ends on promise" {
   tab = open_when_asked()
   write(tab, ["a moth on my sleeve", "it is time I said goodbye", "wind high in the pine"])
-  expect tab.texts(css(".draft .margin p")).last() == "It also says parting, so it isn't a yes."
+  expect draft_notes(tab).last() == "It also says parting, so it isn't a yes."
   tab.click("Leave it under the stone")
 
   expect tab.texts(css("h1")) == ["The third night"]

@@ -1,22 +1,9 @@
 // On a narrow screen, the button that leaves a poem appears over the phrase that finished it.
 import test_tabs { BoundingBox, BrowserTab, css, wait }
-import ../playing { look_up, open_midway, tap_at, write }
+import ../playing { full_draft, leave, look_up, open_at, tap_at }
+import ./measuring { middle }
 
 with test_tabs
-
-const leave = "Leave it under the stone"
-const lines: [Str] = ["a heron stands still", "let me carry half of it", "ink blurred by the mist"]
-
-fn open_with_two_lines(width: Int, height: Int) -> BrowserTab {
-  tab = open_midway(["moth fox sorrow"])
-  tab.set_reduced_motion(true)
-  tab.set_frame_rate(10)
-  tab.resize(width, height)
-  write(tab, lines[..2])
-  tab
-}
-
-fn middle(box: BoundingBox) -> (F64, F64) { (box.x + box.width / 2.0, box.y + box.height / 2.0) }
 
 fn is_still_a_draft(tab: BrowserTab) -> Bool {
   tab.texts(css("h1")) == ["The first night"]
@@ -26,8 +13,8 @@ fn is_still_a_draft(tab: BrowserTab) -> Bool {
 
 test "more taps on the phrase that finished a draft don't leave it, but a later one does" {
   set_time_limit(120s)
-  tab = open_with_two_lines(390, 700)
-  phrase = look_up(tab, lines[2])
+  tab = open_at(390, 700, draft: full_draft[..2])
+  phrase = look_up(tab, full_draft[2])
   tab.scroll_by(css(".tray"), 0.0, middle(tab.bounding_box(phrase)).1 - 670.0)
   (x, y) = middle(tab.bounding_box(phrase))
   tap_at(tab, x, y)
@@ -79,7 +66,7 @@ test "whatever appears where a phrase was picked takes no press there for a seco
     (1000, 700, "mouse"),
   )
   button = each(leave, "Start over")
-  tab = open_with_two_lines(width, height)
+  tab = open_at(width, height, draft: full_draft[..2])
   (x, y) = line_up_under(tab, button, height)
   press_at(tab, way, x, y)
   expect tab.bounding_box(button).overlaps(BoundingBox { x, y, width: 1.0, height: 1.0 })
@@ -99,7 +86,7 @@ test "whatever appears where a phrase was picked takes no press there for a seco
 test "a press elsewhere on the button, or by the keyboard, leaves the poem at once" {
   set_time_limit(120s)
   way = each("finger", "mouse", "enter", "space")
-  tab = open_with_two_lines(390, 700)
+  tab = open_at(390, 700, draft: full_draft[..2])
   (x, y) = line_up_under(tab, leave, 700)
   tap_at(tab, x, y)
   wait(100ms)

@@ -1,8 +1,9 @@
 import test_tabs { BrowserTab, css }
-import ../playing { load, on_desk, open_midway, write }
+import ../playing { leave, load, on_desk, open_midway, set_window, write }
 import ../rules/phrase { Feeling }
 import ../rules/samples { bell_and_pine }
 import ../rules/saves { SavedExchange, saved_midway }
+import ./measuring { foot_of, top_of }
 
 with test_tabs
 
@@ -16,18 +17,12 @@ fn open_on_laptop(is_crowded: Bool) -> BrowserTab {
     write(tab, ["a fox", "a moth", "a pine", "a bell", "white plum", "gray heron"])
   }
 
-  tab.set_reduced_motion(true)
-  tab.resize(1366, 768)
+  set_window(tab, 1366, 768)
   tab.click("Hint")
   tab
 }
 
-fn foot_of(tab: BrowserTab, target: Str) -> F64 {
-  box = tab.bounding_box(target)
-  box.y + box.height
-}
-
-fn top_of_footer(tab: BrowserTab) -> F64 { tab.bounding_box(css(".evening > footer")).y }
+fn top_of_footer(tab: BrowserTab) -> F64 { top_of(tab, css(".evening > footer")) }
 
 test "at 1366 by 768, all of the button that leaves a poem is in sight on every tab" {
   set_time_limit(120s)
@@ -36,7 +31,7 @@ test "at 1366 by 768, all of the button that leaves a poem is in sight on every 
   for number in 1..=tab.count(css("[role=tab]")) {
     tab.click(css("[role=tab]:nth-child({number})"))
     tab.scroll_by(css("h1"), 0.0, -1000.0)
-    expect foot_of(tab, "Leave it under the stone") <= 768.0
+    expect foot_of(tab, leave) <= 768.0
 
     // Only long notes leave any phrase to scroll for.
     if is_crowded { tab.scroll_by(css("h1"), 0.0, 1000.0) }

@@ -1,8 +1,9 @@
 import json
 import test_tabs { BrowserTab, css }
-import ../playing { draft_lines, open_midway, open_save, saved_text, send, write }
+import ../playing { draft_lines, open_midway, open_save, saved_text, send, set_window, write }
 import ../rules/games { play }
 import ../rules/keepsakes { Keepsakes }
+import ./measuring { is_in_sight }
 
 with test_tabs
 
@@ -109,29 +110,24 @@ test "the keyboard goes to the shelf and into a book, and comes back to where it
   expect tab.count(css(".shelf")) == 0 and tab.is_focused("Your shelf")
 }
 
-fn is_on_phone(tab: BrowserTab, target: Str) -> Bool {
-  box = tab.bounding_box(target)
-  box.x >= 0.0 and box.y >= 0.0 and box.x + box.width <= 390.0 and box.y + box.height <= 700.0
-}
-
 test "on a phone, the oldest book and the way back are in sight, however long the shelf is" {
   set_time_limit(120s)
   tab = open_with_books(each(2, 30))
-  tab.set_reduced_motion(true)
-  tab.resize(390, 700)
+  set_window(tab, 390, 700)
   expect not tab.overflows_horizontally(css("html"))
   tab.click("Your shelf")
   tab.scroll_by(css("dialog"), 0.0, 5000.0)
-  expect is_on_phone(tab, css("dialog")) and not tab.overflows_horizontally(css("dialog"))
-  expect is_on_phone(tab, css(".shelf li:last-child")) and is_on_phone(tab, "Back to your poem")
+  expect not tab.overflows_horizontally(css("dialog"))
+  for target in [css("dialog"), css(".shelf li:last-child"), "Back to your poem"] {
+    expect is_in_sight(tab, target, 0.0, 700.0)
+  }
 }
 
 test "every label starts the same distance from its spine, during a night and on the first screen" {
   set_time_limit(120s)
   (width, height) = each((1366, 768), (390, 700))
   tab = open_with_books(2)
-  tab.set_reduced_motion(true)
-  tab.resize(width, height)
+  set_window(tab, width, height)
   for presses in [["Your shelf"], ["Back to your poem", "Start over", "Give them up"]] {
     for press in presses { tab.click(press) }
     expect tab.texts(css(".shelf small")) == ["A farewell, in 19 poems", "A meeting, in 5 poems"]

@@ -1,13 +1,11 @@
 // The button that makes a draft's first and last lines change places.
 import test_tabs { BrowserTab, css, open_tab }
-import ../playing { draft_lines, open_midway, saved_text, write }
+import ../playing { draft_lines, draft_notes, open_midway, saved_text, write }
 
 with test_tabs
 
 const swap = "Swap first and last"
 const falls = "the falls talk on in the dark"
-
-fn notes(tab: BrowserTab) -> List<Text> { tab.texts(css(".draft .margin p")) }
 
 fn is_dimmed(tab: BrowserTab) -> Bool { tab.attribute(swap, "aria-disabled") == "true" }
 
@@ -28,7 +26,7 @@ test "a swap makes a draft give their hope, and it is left in its new order" {
   if swaps {
     tab.click(swap)
     expect draft_lines(tab) == lines.reversed()
-    expect notes(tab) == [
+    expect draft_notes(tab) == [
       "The fox says sorrow.",
       "The heron says comfort.",
       "This is what they hope for.",
@@ -48,9 +46,9 @@ test "after a swap, a plain feeling settles on the image that now comes before i
   theirs = "a moth on my sleeve / a fox curled beneath the ledge / grief walks me up here"
   tab = open_midway([theirs], closeness: 4)
   write(tab, ["the moth dries its wings", "let me carry half of it", "a heron stands still"])
-  expect notes(tab).has("The moth will come to mean comfort.")
+  expect draft_notes(tab).has("The moth will come to mean comfort.")
   tab.click(swap)
-  expect notes(tab) == [
+  expect draft_notes(tab) == [
     "The heron will come to mean comfort.",
     "The moth has no meaning yet.",
     "It ends on comfort, so that is what they will answer.",
