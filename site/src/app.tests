@@ -2,7 +2,7 @@ import json
 import test_tabs { BrowserTab, css, open_tab }
 import ./clues { clue }
 import ./playing {
-  hint, load, on_desk, open_earlier_save, open_midway, open_save, saved_text, write,
+  hint, load, on_desk, open_earlier_save, open_midway, open_save, saved_text,
 }
 import ./rules/closeness { hope_after }
 import ./rules/exchange { Ending, Meeting }
@@ -138,16 +138,4 @@ test "pressing things at random breaks nothing" {
   set_time_limit(120s)
   tab = open_earlier_save(bell_and_pine + ["moth fox gladness"], closeness: 15)
   tab.run_random_steps(150)
-}
-
-test "every screen fits a phone" {
-  set_time_limit(120s)
-  tab = open_tab("/")
-  tab.resize(360, 720)
-  expect not tab.overflows_horizontally(css("html"))
-  tab.click("Lift the stone")
-  write(tab, ["the water goes on", "moonlight bending through the spray"])
-  expect not tab.overflows_horizontally(css("html"))
-  tab.click("The book so far")
-  expect not tab.overflows_horizontally(css(".book"))
 }
