@@ -49,6 +49,13 @@ pub fn open_when_asked() -> BrowserTab {
   open_midway(bell_and_pine + ["- bell pine"], closeness: 15)
 }
 
+// Opens the last screen of an exchange of five poems, in which the pine was turned.
+pub fn open_at_meeting() -> BrowserTab {
+  tab = open_midway(["bell - longing", "pine - doubt", "moth pine promise"], closeness: 15)
+  send(tab, ["after the last bell", "one pine clinging to the cliff", "the water goes on"])
+  tab
+}
+
 // Nothing may be moving while it is measured, and with fewer frames a wait is over sooner.
 pub fn set_window(tab: BrowserTab, width: Int, height: Int) {
   tab.set_reduced_motion(true)

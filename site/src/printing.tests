@@ -1,3 +1,5 @@
+import test_tabs
+import ./playing { open_at_meeting }
 import ./rules/games { sample_games }
 import ./rules/glossary { entries, images_for }
 import ./rules/lessons { lessons }
@@ -8,6 +10,25 @@ const pause = `<span class="pause"> </span>`
 
 // Returns what follows `start` in a text, up to the next `end`.
 fn part(text: Str, start: Str, end: Str) -> Text? { (try text.cut_text(start).1).cut_text(end).0 }
+
+test "the downloaded book has the poems, the ending, and a glossary that links to them"
+    with test_tabs {
+  tab = open_at_meeting()
+  tab.click("Open the book")
+  tab.click("Download")
+  [file] = tab.downloads() else panic("one file should have been downloaded")
+  book = file.text()
+
+  expect file.name == "the-bell-and-the-pine.html"
+  expect book.split_text("<article").list().size == 6
+  expect book.contains(
+    "<article id=\"poem-4\" class=\"by-you\">\n<h2>Poem 4 · Yours</h2>\n<p>after the last bell<br>one pine clinging to the cliff<br>the water goes on</p>"
+  )
+  expect book.contains("you go up to the bent pine.")
+  expect book.contains(
+    `<dt>pine</dt><dd><i>promise</i>, from <a href="#poem-3">poem 3</a></dd><dd>once <i>doubt</i>, from <a href="#poem-2">poem 2</a></dd>`
+  )
+}
 
 test "each link in a downloaded glossary leads to the poem that established its meaning" {
   for desks in sample_games() {

@@ -1,9 +1,30 @@
-// What the page keeps, when what it finds saved is damaged or from an earlier version.
+// What the page keeps, between visits and tabs, and when a save is damaged or from an earlier
+// version.
 import json
 import test_tabs { BrowserTab, css, open_tab }
 import ./clues { clue }
-import ./playing { draft_lines, hint, learned_lines, open_save, saved_text }
+import ./playing {
+  draft_lines, hint, learned_lines, leave, load, on_desk, open_earlier_save, open_midway, open_save,
+  saved_text, write,
+}
+import ./rules/exchange { Ending, Meeting }
 import ./rules/games { play }
+import ./rules/phrase { Feeling }
+import ./rules/saves { SavedExchange, saved_midway }
+
+test "a half-written reply outlasts a reload, and two tabs work on the same one" with test_tabs {
+  tab = open_midway(["moth heron sorrow"])
+  write(tab, ["gray heron"])
+  tab.reload()
+  other = open_tab("/")
+  write(other, ["at dusk", "the pine combs mist from the air"])
+  write(tab, ["you are not alone"])
+  expect draft_lines(other)
+    == ["gray heron at dusk", "the pine combs mist from the air", "you are not alone"]
+
+  other.click(leave)
+  expect tab.texts(css("h1")) == ["The second night"] and tab.is_disabled(leave)
+}
 
 // Returns three finished books, and then a desk with a draft on it, each as it is saved.
 fn saved_pieces() -> List<Text> {
@@ -24,7 +45,7 @@ test "what an earlier version saved is carried on with, and doesn't come back ov
   tab = open_save(save_of(saved_pieces()), area: :local)
   other = open_tab("/")
   expect tab.is_visible("The second night") and not draft_lines(tab).has("")
-  tab.click("Leave it under the stone")
+  tab.click(leave)
   expect other.is_visible("The third night")
   tab.reload()
   expect tab.is_visible("The third night")
@@ -115,6 +136,63 @@ test "an old save's books gain no page, and its exchange learns only from its ne
   expect learned_lines(tab) == ["After sorrow, they hoped for comfort. You missed it in poem 6."]
   kept = read_saved(saved_text(tab))
   expect kept?.unread == [] and kept?.shelf == read_saved(old_shelf)?.shelf
+}
+
+test "an exchange that was saved before answers were kept is still loaded" with test_tabs {
+  tab = open_earlier_save(["fox - doubt", "fox - wonder", "moth heron sorrow"])
+  expect not saved_text(tab).contains("answered")
+  expect tab.texts(css(".letter .margin p")) == ["Their poem ends on sorrow. Hint"]
+}
+
+test "a saved poem that breaks its pattern is never shown" with test_tabs {
+  tab = open_midway(["moth heron sorrow"])
+  expect tab.is_visible("The first night")
+  load(tab, saved_text(tab).replace(`"syllables":7`, `"syllables":6`))
+  expect tab.is_visible("Lift the stone")
+}
+
+test "a saved exchange that answers a reply you never wrote is set aside" with test_tabs {
+  damaged =
+    on_desk(SavedExchange { ..saved_midway(["moth heron sorrow"]), answered: Feeling.comfort })
+  tab = open_save(damaged)
+  tab.click("Lift the stone")
+  expect tab.texts(css("h1")) == ["The first night"]
+  kept = json.decode<Keepsakes>(saved_text(tab))
+  expect kept.unread == [json.parse(damaged).at("desk").json()]
+}
+
+// The page may not have written what it finds saved, so the fields needn't agree with each other.
+test "a saved exchange is either set aside, or shown and bound without a panic" with test_tabs {
+  set_time_limit(120s)
+  tab = open_tab("/")
+  meeting = Ending.meeting(Meeting { place: :fox, hour: :fox, proposer: :you })
+  for size in [0, 1, 2, 3, 17, 19, 21] {
+    blank = saved_midway(List.filled(size, "- - -"), closeness: 0).under_earlier_rules()
+    for ending in [none, some(Ending.farewell(:moonset)), some(meeting)] {
+      for answered in [none, some(Feeling.comfort)] {
+        load(tab, on_desk(SavedExchange {
+          ..blank,
+          ending: some(ending),
+          answered: some(answered),
+        }))
+
+        is_possible = match size {
+          1 => answered is none
+          3 | 17 => true
+          19 => ending is not none
+          else => false
+        }
+
+        expect tab.is_visible("Lift the stone") == not is_possible
+        if not is_possible { continue }
+        tab.click(if ending is none { "The book so far" } else { "Open the book" })
+        tab.click("Glossary")
+        tab.click("Previous page")
+        tab.click("Download")
+        expect tab.texts(css(".folio")) == ["Poem {size} · Theirs"]
+      }
+    }
+  }
 }
 
 test "a damaged exchange on the desk doesn't empty the shelf" with test_tabs {

@@ -1,6 +1,6 @@
 // What the page says while the stranger is asking, and the meeting that comes of it.
 import test_tabs { BrowserTab, css }
-import ../playing { draft_notes, open_midway, write }
+import ../playing { draft_notes, leave, open_midway, write }
 
 with test_tabs
 
@@ -33,7 +33,7 @@ test "the note on a yes says whether it moves the hour, the place or both" {
   tab = open_after(asking)
   write(tab, [first, falls, last])
   expect draft_notes(tab).last() == note
-  tab.click("Leave it under the stone")
+  tab.click(leave)
   expect tab.has_text(css(".finale"), "the {hour} was longing and the {place} was a promise")
 }
 
@@ -43,7 +43,7 @@ test "a swap can move the hour, and the note says so" {
   expect draft_notes(tab).last() == "This says yes."
   tab.click("Swap first and last")
   expect draft_notes(tab).last() == "This says yes, but at another hour."
-  tab.click("Leave it under the stone")
+  tab.click(leave)
   expect tab.has_text(
     css(".finale"),
     "when the first moth is out, you go along the fox's track to the spring",

@@ -1,5 +1,5 @@
-import test_tabs { BrowserTab, css, open_tab }
-import ../playing { draft_notes, open_midway, open_when_asked, send, write }
+import test_tabs { BrowserTab, css }
+import ../playing { draft_notes, leave, open_midway, open_when_asked, send, write }
 import ../rules/samples { bell_and_pine, phrase_named }
 
 with test_tabs
@@ -15,7 +15,7 @@ test "your invitation sets the hour and the place, and a second walker comes" {
   expect tab.count(css(".walker")) == 1
   write(tab, invitation)
   expect tab.is_visible("This asks them to meet you.")
-  tab.click("Leave it under the stone")
+  tab.click(leave)
 
   expect tab.texts(css("h1")) == ["A meeting"] and tab.count(css(".walker")) == 2
   expect tab.texts(css(".finale > small")) == ["bell: longing · pine: promise"]
@@ -33,7 +33,7 @@ test "the stranger's invitation can be accepted as the hint says" {
 
   write(tab, ["colors in the spray", "the falls talk on in the dark", "the pine leans closer"])
   expect tab.is_visible("This says yes.")
-  tab.click("Leave it under the stone")
+  tab.click(leave)
   expect tab.has_text(css(".finale"), "They never asked")
 }
 
@@ -70,7 +70,7 @@ test "a reply that says parting isn't a yes, though it ends on promise" {
   tab = open_when_asked()
   write(tab, ["a moth on my sleeve", "it is time I said goodbye", "wind high in the pine"])
   expect draft_notes(tab).last() == "It also says parting, so it isn't a yes."
-  tab.click("Leave it under the stone")
+  tab.click(leave)
 
   expect tab.texts(css("h1")) == ["The third night"]
   expect tab.texts(css(".progress h2")) == ["The moonbow 14 of 15"]
@@ -83,7 +83,7 @@ test "a farewell is flagged before it is left, and puts out the moonbow" {
   tab = open_midway(["fox - wonder", "boat - parting", "moth heron sorrow"])
   write(tab, ["a heron stands still", "a leaf boat rounding the bend", "the water goes on"])
   expect tab.is_visible("This is a farewell. It will end the exchange.")
-  tab.click("Leave it under the stone")
+  tab.click(leave)
 
   expect tab.texts(css("h1")) == ["A farewell"] and tab.count(css(".walker")) == 1
   expect tab.has_text(css(".finale"), "only the two of you know")
@@ -110,31 +110,4 @@ test "a farewell answers your doubt with sorrow, and not with a promise" {
   send(tab, ["a moth on my sleeve", "the falls talk on in the dark", "my courage falters"])
   expect last_feelings(tab).join(" ") == said
   expect tab.has_text(css(".finale"), "The moon has grown too thin")
-}
-
-test "the landscape shows each image that has a meaning, with what it means now" {
-  tab = open_midway(["fox - wonder", "heron - doubt", "moth heron sorrow"])
-  expect tab.texts(css(".spirit text")) == ["sorrow", "wonder"]
-}
-
-test "starting over asks first" {
-  tab = open_midway(bell_and_pine + ["moth fox gladness"])
-  tab.click("Start over")
-  tab.click("Keep writing")
-  expect tab.texts(css("h1")) == ["The second night"]
-  tab.click("Start over")
-  tab.click("Give them up")
-  expect tab.is_visible("Lift the stone")
-}
-
-test "a question left open in one tab can't give up an exchange begun in another" {
-  tab = open_midway(bell_and_pine + ["moth fox gladness"])
-  tab.click("Start over")
-  other = open_tab("/")
-  other.click("Start over")
-  other.click("Give them up")
-  other.click("Lift the stone")
-
-  tab.click("Give them up")
-  expect tab.texts(css("h1")) == ["The first night"]
 }

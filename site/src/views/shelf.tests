@@ -1,6 +1,6 @@
 import json
 import test_tabs { BrowserTab, css }
-import ../playing { draft_lines, open_midway, open_save, saved_text, send, set_window, write }
+import ../playing { draft_lines, open_at_meeting, open_save, saved_text, send, set_window, write }
 import ../rules/games { play }
 import ../rules/keepsakes { Keepsakes }
 import ./measuring { is_in_sight }
@@ -8,12 +8,6 @@ import ./measuring { is_in_sight }
 with test_tabs
 
 const go_home = "Shelve it and walk home"
-
-fn open_at_meeting() -> BrowserTab {
-  tab = open_midway(["bell - longing", "pine - doubt", "moth pine promise"], closeness: 15)
-  send(tab, ["after the last bell", "one pine clinging to the cliff", "the water goes on"])
-  tab
-}
 
 test "each finished book is shelved once, and the next stranger is someone else" {
   tab = open_at_meeting()
@@ -40,24 +34,6 @@ test "an exchange that is given up isn't shelved, and leaves the shelf as it was
   tab.click("Start over")
   tab.click("Give them up")
   expect tab.texts(css(".shelf small")) == ["A meeting, in 5 poems"]
-}
-
-test "the downloaded book has the poems, the ending, and a glossary that links to them" {
-  tab = open_at_meeting()
-  tab.click("Open the book")
-  tab.click("Download")
-  [file] = tab.downloads() else panic("one file should have been downloaded")
-  book = file.text()
-
-  expect file.name == "the-bell-and-the-pine.html"
-  expect book.split_text("<article").list().size == 6
-  expect book.contains(
-    "<article id=\"poem-4\" class=\"by-you\">\n<h2>Poem 4 · Yours</h2>\n<p>after the last bell<br>one pine clinging to the cliff<br>the water goes on</p>"
-  )
-  expect book.contains("you go up to the bent pine.")
-  expect book.contains(
-    `<dt>pine</dt><dd><i>promise</i>, from <a href="#poem-3">poem 3</a></dd><dd>once <i>doubt</i>, from <a href="#poem-2">poem 2</a></dd>`
-  )
 }
 
 const old_shelf: Str = embed "../old_shelf.json"

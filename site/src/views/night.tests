@@ -1,9 +1,53 @@
-// On a narrow screen, the button that leaves a poem appears over the phrase that finished it.
-import test_tabs { BoundingBox, BrowserTab, css, wait }
-import ../playing { full_draft, leave, look_up, open_at, tap_at }
+// A night's heading, and the two buttons in its footer: leaving a poem, and "Start over".
+import test_tabs { BoundingBox, BrowserTab, css, open_tab, wait }
+import ../playing {
+  draft_lines, full_draft, leave, look_up, open_at, open_midway, send, tap_at, write,
+}
+import ../rules/samples { bell_and_pine }
 import ./measuring { middle }
 
 with test_tabs
+
+test "the fifth night has a full moon, and its own trace of the stranger" {
+  tab = open_midway(List.filled(9, "moth heron sorrow"))
+  expect tab.texts(css("hgroup > *"))
+    == ["The fifth night", "It is tied with a length of kitchen string."]
+  expect tab.attribute(css(".moon"), "d") == "M0 -34A34 34 0 0 1 0 34A34.0 34 0 0 1 0 -34"
+}
+
+test "a reply can be left only when every line has its syllables" {
+  tab = open_midway(["moth heron sorrow"])
+  write(tab, ["gray heron", "at dusk", "a pine", "you are not alone", "under the stone"])
+  expect draft_lines(tab) == ["gray heron at dusk", "a pine you are not alone", "under the stone"]
+  expect tab.is_visible("Line 3: 4 of 5 syllables") and tab.count(css(".drop.filled")) == 16
+  expect tab.is_disabled(leave)
+
+  send(tab, ["still"])
+  expect tab.texts(css("h1")) == ["The second night"] and tab.is_focused(css("h1"))
+  expect draft_lines(tab) == ["", "", ""] and tab.is_disabled(leave)
+}
+
+test "starting over asks first" {
+  tab = open_midway(bell_and_pine + ["moth fox gladness"])
+  tab.click("Start over")
+  tab.click("Keep writing")
+  expect tab.texts(css("h1")) == ["The second night"]
+  tab.click("Start over")
+  tab.click("Give them up")
+  expect tab.is_visible("Lift the stone")
+}
+
+test "a question left open in one tab can't give up an exchange begun in another" {
+  tab = open_midway(bell_and_pine + ["moth fox gladness"])
+  tab.click("Start over")
+  other = open_tab("/")
+  other.click("Start over")
+  other.click("Give them up")
+  other.click("Lift the stone")
+
+  tab.click("Give them up")
+  expect tab.texts(css("h1")) == ["The first night"]
+}
 
 fn is_still_a_draft(tab: BrowserTab) -> Bool {
   tab.texts(css("h1")) == ["The first night"]
@@ -11,6 +55,7 @@ fn is_still_a_draft(tab: BrowserTab) -> Bool {
     and tab.count(css("dialog[open]")) == 0
 }
 
+// On a narrow screen, the button that leaves a poem appears over the phrase that finished it.
 test "more taps on the phrase that finished a draft don't leave it, but a later one does" {
   set_time_limit(120s)
   tab = open_at(390, 700, draft: full_draft[..2])
