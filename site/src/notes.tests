@@ -22,6 +22,12 @@ test "their images are glossed by the poem that gave each its meaning" {
   expect tab.is_visible("a young fox, 3 syllables")
 }
 
+test "an empty draft has one note, which says how to begin" {
+  expect draft_notes(open_midway(["moth fox sorrow"])) == [
+    "Pick phrases from the tray below. Echo one of their images by using it, turn it by putting a new feeling after it, or ignore it and bring your own.",
+  ]
+}
+
 test "the margins follow a draft as it echoes, turns and ignores" {
   tab = open_midway(["moth heron sorrow"])
   write(tab, ["a fox"])
@@ -94,6 +100,16 @@ test "once the bow is whole, the caption names the two images that would ask" {
   tab = open_midway(bell_and_pine + ["moth heron sorrow"], closeness: 15)
   expect tab.texts(css(".next"))
     == ["To ask, put the bell and the pine in one poem, with no plain feeling."]
+}
+
+test "on the second night, the caption lists just what is still needed" {
+  (closeness, first, needs) = each(
+    (10, "bell - longing", "the whole bow and an image for promise"),
+    (15, "moth fox sorrow", "an image for longing and an image for promise"),
+    (15, "pine - promise", "an image for longing"),
+  )
+  tab = open_midway([first, "- - -", "moth heron sorrow"], closeness: closeness)
+  expect tab.texts(css(".next")) == ["To meet by the ninth night, you still need {needs}."]
 }
 
 fn caption(night: Int, closeness: Int) -> Text {

@@ -151,6 +151,18 @@ test "looking at the book doesn't disturb a draft" {
   expect tab.count(css(".book")) == 0 and draft_lines(tab) == ["gray heron", "", ""]
 }
 
+test "a book of one poem is named for its two images, on its cover and in its download" {
+  tab = open_midway([
+    "a moth on my sleeve / a fox curled beneath the ledge / grief walks me up here",
+  ])
+  tab.click("The book so far")
+  for _ in 0..2 { tab.click("Previous page") }
+  expect tab.texts(css(".label > *"))
+    == ["The Moth and the Fox", "1 poem in 5–7–5", "left at the waterfall"]
+  tab.click("Download")
+  expect tab.downloads().map(file => file.name) == ["the-moth-and-the-fox.html"]
+}
+
 test "a meeting names the book, and its last page tells of it" {
   tab = open_midway(history, closeness: 15)
   send(tab, ["after the last bell", "a heron in the shallows", "the water goes on"])

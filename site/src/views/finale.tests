@@ -1,6 +1,7 @@
 import test_tabs { BrowserTab, css }
 import ../playing { draft_notes, leave, open_midway, open_when_asked, send, write }
 import ../rules/samples { bell_and_pine, phrase_named }
+import ../rules/stranger { Stranger }
 
 with test_tabs
 
@@ -110,4 +111,35 @@ test "a farewell answers your doubt with sorrow, and not with a promise" {
   send(tab, ["a moth on my sleeve", "the falls talk on in the dark", "my courage falters"])
   expect last_feelings(tab).join(" ") == said
   expect tab.has_text(css(".finale"), "The moon has grown too thin")
+}
+
+fn open_when_asked_on_last_night(stranger: Stranger) -> BrowserTab {
+  history = bell_and_pine + List.filled(14, "moth fox sorrow") + ["- bell pine"]
+  open_midway(history, closeness: 15, stranger: stranger)
+}
+
+test "a yes on the ninth night is a meeting, and their answer comes after the last night" {
+  tab = open_when_asked_on_last_night(:nurse)
+  expect tab.texts(css("h1")) == ["The ninth night"]
+  expect tab.texts(css(".next")) == [
+    "They are asking. To say yes, put the bell and the pine in one poem, with no plain feeling.",
+  ]
+  send(tab, ["after the last bell", "the falls talk on in the dark", "wind high in the pine"])
+  expect tab.texts(css("h1")) == ["A meeting"]
+  expect tab.texts(css(".finale > p"))[1].contains("It is the night nurse from the hospice")
+
+  tab.click("Open the book")
+  expect tab.texts(css(".label > *"))[..2] == ["The Bell and the Pine", "19 poems in 5–7–5"]
+  tab.click("Glossary")
+  tab.click("Previous page")
+  expect tab.texts(css(".poem h2, .folio")) == ["After the last night", "Poem 19 · Theirs"]
+}
+
+test "a ninth reply that isn't a yes is a farewell, though they asked" {
+  tab = open_when_asked_on_last_night(:clockmaker)
+  send(tab, ["after the last bell", "the falls talk on in the dark", "the water goes on"])
+  expect tab.texts(css("h1")) == ["A farewell"]
+  [leaving, glimpse] = tab.texts(css(".finale > p")) else panic("there should be two paragraphs")
+  expect leaving.starts_with("The moon has grown too thin")
+  expect glimpse.starts_with("In spring, your watch comes back from the mender")
 }

@@ -25,6 +25,26 @@ fn height_of_footer(tab: BrowserTab) -> F64 {
 
 fn top_of_footer(tab: BrowserTab) -> F64 { top_of(tab, css(".evening > footer")) }
 
+test "the layout changes at each of its edges" {
+  set_time_limit(120s)
+  (width, height, poems, tabs_in_first_row) = each(
+    (720, 900, "stacked", 5),
+    (721, 900, "side by side", 10),
+    (1020, 500, "stacked", 10),
+    (1020, 501, "side by side", 10),
+    (1021, 500, "side by side", 10),
+    (540, 400, "stacked", 10),
+    (539, 400, "stacked", 5),
+  )
+  tab = open_at(width, height)
+  [theirs, yours] = tab.bounding_boxes(css(".slip")) else panic("there should be two poems")
+  expect (yours.y >= theirs.y + theirs.height) == (poems == "stacked")
+  expect (yours.x >= theirs.x + theirs.width) == (poems == "side by side")
+
+  tabs = tab.bounding_boxes(css("[role=tab]"))
+  expect tabs.count(box => box.y == tabs[0].y) == tabs_in_first_row
+}
+
 test "every screen fits a phone" {
   set_time_limit(120s)
   tab = open_tab("/")

@@ -139,3 +139,12 @@ test "a press elsewhere on the button, or by the keyboard, leaves the poem at on
 
   expect tab.texts(css("h1")) == ["The second night"]
 }
+
+test "the keyboard reaches “Start over” straight after a pick, and “Keep writing” keeps the draft" {
+  tab = open_midway(["moth fox sorrow"])
+  write(tab, full_draft)
+  tab.press_in("Start over", "enter")
+  expect tab.is_visible("Start over?")
+  tab.click("Keep writing")
+  expect not tab.is_visible("Start over?") and draft_lines(tab) == full_draft.map(it => Text(it))
+}

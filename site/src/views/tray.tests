@@ -3,6 +3,12 @@ import ../playing { open_midway, write }
 
 with test_tabs
 
+test "the tray opens on the tab of their first image" {
+  (first_line, name) = each(("a moth on my sleeve", "moth"), ("the water goes on", "fox"))
+  tab = open_midway(["{first_line} / a fox curled beneath the ledge / grief walks me up here"])
+  expect tab.texts(css("[role=tab][aria-selected=true] .name")) == [name]
+}
+
 test "the tray says why nothing can be added" {
   tab = open_midway(["moth heron sorrow"])
   write(tab, ["I am sorry, friend"])
