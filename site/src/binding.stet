@@ -20,14 +20,14 @@ pub fn book_title(exchange: Exchange) -> Text {
   "The {capitalized(images[0].name)} and the {capitalized(images[1].name)}"
 }
 
-pub fn poem_label(place: Int) -> Text {
-  "Poem {place + 1} · {if author(place) == :you { "Yours" } else { "Theirs" }}"
+pub fn poem_label(position: Int) -> Text {
+  "Poem {position + 1} · {if author(position) == :you { "Yours" } else { "Theirs" }}"
 }
 
 // Says what a poem's images meant when it was written, whatever they came to mean later.
-pub fn footnote(poems: [Poem], place: Int) -> Text {
-  glosses = images_in(poems[place]).filter_map(image => {
-    meaning(poems[..place + 1], image).map(feeling => "{image.name}: {feeling.name}")
+pub fn footnote(poems: [Poem], position: Int) -> Text {
+  glosses = images_in(poems[position]).filter_map(image => {
+    meaning(poems[..position + 1], image).map(feeling => "{image.name}: {feeling.name}")
   })
 
   glosses.join(" · ")

@@ -74,8 +74,8 @@ pub fn open_at(width: Int, height: Int, draft: [Str] = []) -> BrowserTab {
 // Opens a phrase's tab, and returns the label of its button.
 pub fn look_up(tab: BrowserTab, text: Str) -> Text {
   phrase = phrase_named(text)
-  place = all_subjects().find(phrase.subject) else panic("its subject has no tab")
-  tab.click(css("[role=tab]:nth-child({place + 1})"))
+  position = all_subjects().find(phrase.subject) else panic("its subject has no tab")
+  tab.click(css("[role=tab]:nth-child({position + 1})"))
   "{text}, {phrase.syllables.with_noun("syllable", "syllables")}"
 }
 

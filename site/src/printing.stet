@@ -17,7 +17,7 @@ pub fn file_name(exchange: Exchange) -> Text {
 
 pub fn printed_book(exchange: Exchange) -> Html {
   title = book_title(exchange)
-  pages = List.filled_by(exchange.poems.size, place => poem_page(exchange, place))
+  pages = List.filled_by(exchange.poems.size, position => poem_page(exchange, position))
   definitions = headwords(exchange.poems).map(word => definition(word))
   """
     <!doctype html>
@@ -35,13 +35,13 @@ pub fn printed_book(exchange: Exchange) -> Html {
     """
 }
 
-fn poem_page(exchange: Exchange, place: Int) -> Html {
-  poem = exchange.poems[place]
+fn poem_page(exchange: Exchange, position: Int) -> Html {
+  poem = exchange.poems[position]
   """
-    <article id="poem-{place + 1}" class="by-{author(place).name}">
-    <h2>{poem_label(place)}</h2>
+    <article id="poem-{position + 1}" class="by-{author(position).name}">
+    <h2>{poem_label(position)}</h2>
     <p>{printed_line(poem.lines[0])}<br>{printed_line(poem.lines[1])}<br>{printed_line(poem.lines[2])}</p>
-    <small>{footnote(exchange.poems, place)}</small>
+    <small>{footnote(exchange.poems, position)}</small>
     </article>
     """
 }
@@ -82,4 +82,4 @@ fn lessons_page(exchange: Exchange) -> Html {
   if lines.is_empty() { "" } else { "<section><h2>{lessons_title}</h2>{lines}</section>" }
 }
 
-fn poem_link(place: Int) -> Html { "<a href=\"#poem-{place + 1}\">poem {place + 1}</a>" }
+fn poem_link(position: Int) -> Html { "<a href=\"#poem-{position + 1}\">poem {position + 1}</a>" }

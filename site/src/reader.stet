@@ -27,10 +27,10 @@ pub fn turn_to(spread: Int) {
   }
 }
 
-pub fn show_poem(place: Int) {
+pub fn show_poem(position: Int) {
   if edit @reading is some(reading) {
-    reading.spread = night_of(place)
-    reading.marked = place
+    reading.spread = night_of(position)
+    reading.marked = position
   }
 }
 

@@ -86,7 +86,7 @@ pub fn Desk.add(edit self, phrase: Phrase) {
   @line = @line_with_room(1) else line
 }
 
-// Takes back whichever phrase is at this place, if there is one.
+// Takes back whichever phrase is at this position, if there is one.
 pub fn Desk.take_back(edit self, line: LineNumber, at: Int) {
   spec written = old @draft.lines[line]
   claim if 0 <= at < written.size {

@@ -1,4 +1,4 @@
-// A whole correspondence. The stranger's poems are at even places, and yours are at odd ones.
+// A whole correspondence. The stranger's poems are at even positions, and yours are at odd ones.
 import json { Json }
 import random { Rng }
 import ./closeness { Closeness, best_gain, first_closeness, mood, reception, whole_bow }
@@ -35,7 +35,7 @@ pub type Exchange {
   pub readonly ending: Ending?,
   // This is the feeling that the stranger's latest poem gave in answer to yours.
   pub readonly answered: Feeling? = none,
-  // This is the place of your first reply since each stranger has had their own hopes. An older
+  // This is the position of your first reply since each stranger has had their own hopes. An older
   // save may have replies before it, or may have ended without one.
   pub readonly teaches_from: Size? = none,
 }
@@ -45,7 +45,7 @@ pub type Exchange {
   claim @poems.size % 2 == 1 and @poems.size <= 2 * nights + 1
   claim @ending is not none or @poems.size < 2 * nights
   // Each of your replies says at most one feeling plainly.
-  claim every place, poem in @poems { place % 2 == 0 or poem.plain_feelings() <= 1 }
+  claim every position, poem in @poems { position % 2 == 0 or poem.plain_feelings() <= 1 }
   // There is no answer before your first reply. Older saves have replies but no answer.
   claim @answered is none or @poems.size >= 3
   // The stranger asks only when the bow is whole, so they never turn down a yes.
@@ -66,12 +66,12 @@ pub fn Exchange.new(stranger: Stranger, pattern: Pattern, seed: u32) -> Exchange
   Exchange { stranger, pattern, seed, poems: [first], closeness: first_closeness, ending: none }
 }
 
-pub fn author(place: Int) -> Walker {
-  if place % 2 == 0 { :stranger } else { :you }
+pub fn author(position: Int) -> Walker {
+  if position % 2 == 0 { :stranger } else { :you }
 }
 
 // Nights count from one. The stranger's answer on the night after the last has no reply.
-pub fn night_of(place: Int) -> Int { place / 2 + 1 }
+pub fn night_of(position: Int) -> Int { position / 2 + 1 }
 
 pub fn Exchange.night(self) -> Int { night_of(@poems.size - 1) }
 
@@ -100,9 +100,9 @@ pub fn Exchange.your_latest(self) -> ([Poem], Poem) {
   (@poems[..@poems.size - 2], @poems[@poems.size - 2])
 }
 
-// Whether the reply at this place was left while every stranger hoped for the same things.
-pub fn Exchange.is_from_earlier_rules(self, place: Int) -> Bool {
-  place < (@teaches_from else return true)
+// Whether the reply at this position was left while every stranger hoped for the same things.
+pub fn Exchange.is_from_earlier_rules(self, position: Int) -> Bool {
+  position < (@teaches_from else return true)
 }
 
 // Leaves your poem under the stone, and takes the stranger's answer from there.

@@ -69,7 +69,7 @@ pub fn meaning(poems: [Poem], image: Image) -> Feeling? {
   gives(poems[at], image)
 }
 
-// `poem` is the place in the correspondence of the poem that gave an image this meaning.
+// `poem` is the position in the correspondence of the poem that gave an image this meaning.
 pub data Entry { meaning: Feeling, poem: Size }
 
 // A poem establishes a meaning if it gives one that the image didn't have already.

@@ -7,33 +7,34 @@ import ./reading { ends_on, message, says }
 
 must only panic explicitly
 
-// When their poem ended on `after`, they hoped for `hope`. `poem` is the place of a reply to such a
-// poem, and `is_given` is whether that reply gave it.
+// When their poem ended on `after`, they hoped for `hope`. `poem` is the position of a reply to
+// such a poem, and `is_given` is whether that reply gave it.
 pub data Lesson { key after: Feeling, hope: Feeling, poem: Size, is_given: Bool }
 
-// Whether the poem at this place is a reply that teaches what they hope for after this feeling.
-spec fn teaches(exchange: Exchange, place: Int, after: Feeling) -> Bool {
+// Whether the poem at this position is a reply that teaches what they hope for after this feeling.
+spec fn teaches(exchange: Exchange, position: Int, after: Feeling) -> Bool {
   poems = exchange.poems
-  0 < place < poems.size
-    and place % 2 == 1
+  0 < position < poems.size
+    and position % 2 == 1
     and exchange.teaches_from is some(first)
-    and first <= place
-    and not (exchange.ending is some(:meeting(_)) and place == poems.size - 2)
-    and message(poems[..place - 1], poems[place - 1]) == :feeling(after)
+    and first <= position
+    and not (exchange.ending is some(:meeting(_)) and position == poems.size - 2)
+    and message(poems[..position - 1], poems[position - 1]) == :feeling(after)
     and after != :parting
 }
 
 spec fn is_learned_by(exchange: Exchange, after: Feeling, end: Int) -> Bool {
-  any place in 0..end { teaches(exchange, place, after) }
+  any position in 0..end { teaches(exchange, position, after) }
 }
 
 pub spec fn has_learned(exchange: Exchange, after: Feeling) -> Bool {
   is_learned_by(exchange, after, exchange.poems.size)
 }
 
-// Whether the poem at this place gave a hope, as it was read then. No later poem comes into it.
-spec fn gave(poems: [Poem], place: Int, hope: Feeling) -> Bool {
-  ends_on(poems[..place], poems[place], hope) and not says(poems[..place], poems[place], :parting)
+// Whether the poem at this position gave a hope, as it was read then. No later poem comes into it.
+spec fn gave(poems: [Poem], position: Int, hope: Feeling) -> Bool {
+  ends_on(poems[..position], poems[position], hope)
+    and not says(poems[..position], poems[position], :parting)
 }
 
 spec fn is_true(exchange: Exchange, lesson: Lesson) -> Bool {
@@ -45,20 +46,20 @@ spec fn is_true(exchange: Exchange, lesson: Lesson) -> Bool {
 // Among the poems before `end`, a miss is named only if no reply gave the hope, and no earlier
 // reply could have been named.
 spec fn names_first(exchange: Exchange, lesson: Lesson, end: Int) -> Bool {
-  every place in 0..end {
-    if teaches(exchange, place, lesson.after) {
-      if gave(exchange.poems, place, lesson.hope) {
-        lesson.is_given and lesson.poem <= place
+  every position in 0..end {
+    if teaches(exchange, position, lesson.after) {
+      if gave(exchange.poems, position, lesson.hope) {
+        lesson.is_given and lesson.poem <= position
       } else {
-        lesson.is_given or lesson.poem <= place
+        lesson.is_given or lesson.poem <= position
       }
     }
   }
 }
 
 spec fn is_learned_sooner(exchange: Exchange, one: Feeling, other: Feeling) -> Bool {
-  any place in 0..exchange.poems.size {
-    teaches(exchange, place, one) and not is_learned_by(exchange, other, place + 1)
+  any position in 0..exchange.poems.size {
+    teaches(exchange, position, one) and not is_learned_by(exchange, other, position + 1)
   }
 }
 
@@ -71,20 +72,28 @@ spec fn is_in_order(exchange: Exchange, listed: [Lesson]) -> Bool {
 }
 
 // Returns what one poem teaches by itself.
-fn lesson_at(exchange: Exchange, place: Size) -> Lesson? {
-  proved require place < exchange.poems.size
-  claim every after: Feeling { (result?.after == after) == teaches(exchange, place, after) }
-  claim if result is some(lesson) { lesson.poem == place and is_true(exchange, lesson) }
+fn lesson_at(exchange: Exchange, position: Size) -> Lesson? {
+  proved require position < exchange.poems.size
+  claim every after: Feeling {
+    (result?.after == after) == teaches(exchange, position, after)
+  }
+
+  claim if result is some(lesson) { lesson.poem == position and is_true(exchange, lesson) }
 
   poems = exchange.poems
-  brought_meeting = exchange.ending is some(:meeting(_)) and place == poems.size - 2
-  if author(place) != :you or exchange.is_from_earlier_rules(place) or brought_meeting {
+  brought_meeting = exchange.ending is some(:meeting(_)) and position == poems.size - 2
+  if author(position) != :you or exchange.is_from_earlier_rules(position) or brought_meeting {
     return none
   }
 
-  :feeling(after) = message(poems[..place - 1], poems[place - 1]) else return none
+  :feeling(after) = message(poems[..position - 1], poems[position - 1]) else return none
   hope = try hope_after(exchange.stranger, after)
-  Lesson { after, hope, poem: place, is_given: gives_hope(poems[..place], poems[place], hope) }
+  Lesson {
+    after,
+    hope,
+    poem: position,
+    is_given: gives_hope(poems[..position], poems[position], hope),
+  }
 }
 
 // Returns a lesson for each hope that you have learned, in the order learned. It points to the
@@ -101,18 +110,18 @@ pub fn lessons(exchange: Exchange) -> List<Lesson> {
   claim is_in_order(exchange, result)
 
   var found = List<Lesson>()
-  for place in 0..exchange.poems.size {
+  for position in 0..exchange.poems.size {
     invariant every it in found {
-      is_true(exchange, it) and it.poem < place and names_first(exchange, it, place)
+      is_true(exchange, it) and it.poem < position and names_first(exchange, it, position)
     }
 
     invariant every after: Feeling {
-      found.any(it => it.after == after) == is_learned_by(exchange, after, place)
+      found.any(it => it.after == after) == is_learned_by(exchange, after, position)
     }
 
     invariant is_in_order(exchange, found)
 
-    lesson = lesson_at(exchange, place) else continue
+    lesson = lesson_at(exchange, position) else continue
     if found.find_where(it => it.after == lesson.after) is some(at) {
       if lesson.is_given and not found[at].is_given { found[at] = lesson }
     } else {

@@ -20,7 +20,7 @@ test "an exchange starts with nothing learned, and its first reply teaches" {
   expect learned(exchange) == ["sorrow > comfort, given in 2"]
 }
 
-test "a lesson points to the first miss until the hope is first given, and keeps its place" {
+test "a lesson points to the first miss until the hope is first given, and keeps its position" {
   var history: List<Str> = [
     "moth fox sorrow", "moth heron comfort", "- - wonder", "- - fox", "- - fox",
   ]

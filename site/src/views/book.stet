@@ -24,7 +24,7 @@ pub view Book(reading: Reading) {
 
     await next_draw()
     Window.scroll("book", 0, 0)
-    if reading.marked is some(place) { Window.scroll_into_view("poem-{place}") }
+    if reading.marked is some(position) { Window.scroll_into_view("poem-{position}") }
   }
 
   <dialog.Dialog
@@ -89,9 +89,9 @@ view NightSpread(reading: Reading) {
   theirs = (reading.spread - 1) * 2
 
   <div class="spread light">
-    <PoemPage reading={reading} place={theirs} heading={night_title(reading.spread)}/>
+    <PoemPage reading={reading} position={theirs} heading={night_title(reading.spread)}/>
     if theirs + 1 < exchange.poems.size {
-      <PoemPage reading={reading} place={theirs + 1} heading=""/>
+      <PoemPage reading={reading} position={theirs + 1} heading=""/>
     } else if exchange.ending is some(ending) {
       <div class="page afterword">
         <h2>{ending_title(ending)}</h2>
@@ -103,13 +103,13 @@ view NightSpread(reading: Reading) {
   </div>
 }
 
-view PoemPage(reading: Reading, place: Int, heading: Str) {
-  <div id="poem-{place}" class="page poem" class.marked={reading.marked == place}>
+view PoemPage(reading: Reading, position: Int, heading: Str) {
+  <div id="poem-{position}" class="page poem" class.marked={reading.marked == position}>
     if not heading.is_empty() { <h2>{heading}</h2> }
-    <Verse poem={reading.exchange.poems[place]}/>
+    <Verse poem={reading.exchange.poems[position]}/>
     <footer>
-      <p class="footnote">{footnote(reading.exchange.poems, place)}</p>
-      <p class="folio">{poem_label(place)}</p>
+      <p class="footnote">{footnote(reading.exchange.poems, position)}</p>
+      <p class="folio">{poem_label(position)}</p>
     </footer>
   </div>
 }
@@ -139,7 +139,7 @@ view Definition(word: Headword, poems: List<Poem>) {
           if at > 0 { "once " }
           <i>{entry.meaning.name}</i>
           ", from "
-          <PoemLink place={entry.poem}/>
+          <PoemLink position={entry.poem}/>
         </p>
         if at == 0 { <q>{plain_words(poems[entry.poem])}</q> }
       }
@@ -152,12 +152,12 @@ view Lessons(exchange: Exchange) {
     <div class="page lessons">
       <h2>{lessons_title}</h2>
       for lesson in lessons(exchange) {
-        <p>"{lesson_text(lesson)} " <PoemLink place={lesson.poem}/> "."</p>
+        <p>"{lesson_text(lesson)} " <PoemLink position={lesson.poem}/> "."</p>
       }
     </div>
   </div>
 }
 
-view PoemLink(place: Int) {
-  <button class="link" on.click={reader.show_poem(place)}>"poem {place + 1}"</button>
+view PoemLink(position: Int) {
+  <button class="link" on.click={reader.show_poem(position)}>"poem {position + 1}"</button>
 }
