@@ -1,5 +1,6 @@
 // How each exchange ends, in prose.
-import ./rules/exchange { Ending, Exchange, Farewell, Meeting }
+import ./rules/ending { Ending, Farewell, Meeting }
+import ./rules/exchange { Exchange }
 import ./rules/glossary { meaning }
 import ./rules/phrase { Feeling, Image }
 import ./rules/poem { Poem }

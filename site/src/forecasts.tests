@@ -1,7 +1,7 @@
 // What the notes say of a draft is compared with what happens once it is sent.
 import ./notes { how_it_landed, how_they_read, next_step, preview, what_they_hope }
 import ./rules/closeness { mood }
-import ./rules/exchange { Ending, Meeting }
+import ./rules/ending { Ending, Meeting }
 import ./rules/games { sample_games }
 import ./rules/glossary { meaning }
 import ./rules/phrase { Feeling, Image }

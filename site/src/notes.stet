@@ -1,7 +1,8 @@
 // The notes in the margins, which put the rules' findings into sentences.
 import ./clues { clue }
 import ./rules/closeness { first_closeness, gives_hope, hope, reception, whole_bow }
-import ./rules/exchange { Exchange, Meeting }
+import ./rules/ending { Meeting }
+import ./rules/exchange { Exchange }
 import ./rules/glossary { entries, gives, images_for, meaning }
 import ./rules/lessons { has_learned, learned_hope }
 import ./rules/phrase { Image }

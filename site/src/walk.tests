@@ -7,7 +7,7 @@ import ./playing {
   draft_lines, hint, learned_lines, leave, load, on_desk, open_earlier_save, open_midway, open_save,
   saved_text, write,
 }
-import ./rules/exchange { Ending, Meeting }
+import ./rules/ending { Ending, Meeting }
 import ./rules/games { play }
 import ./rules/phrase { Feeling }
 import ./rules/saves { SavedExchange, saved_midway }

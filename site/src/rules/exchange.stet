@@ -3,6 +3,7 @@ import json { Json }
 import random { Rng }
 import ./closeness { Closeness, best_gain, first_closeness, mood, reception, whole_bow }
 import ./compose { Kept, compose, compose_invitation, word_for }
+import ./ending { Ending, Standing, Walker }
 import ./glossary { gives, images_for, meaning }
 import ./phrase { Feeling, Image }
 import ./poem { Pattern, Poem }
@@ -10,19 +11,6 @@ import ./reading { Message, ends_on, is_wordless, message, says }
 import ./stranger { Stranger, answer, confidences, nights }
 
 must only panic explicitly
-
-pub type Walker = you | stranger
-pub Walker is Json
-
-pub data Meeting { place: Image, hour: Image, proposer: Walker }
-pub Meeting is Json
-
-// You said goodbye, the stranger lost heart, or the nights ran out.
-pub type Farewell = chosen | estranged | moonset
-pub Farewell is Json
-
-pub type Ending = meeting(Meeting) | farewell(Farewell)
-pub Ending is Json
 
 pub type Refusal = has_ended | breaks_pattern | too_plain
 
@@ -233,41 +221,34 @@ pub fn Exchange.reply(edit self, poem: Poem) {
   if not poem.keeps(@pattern) { fail Refusal.breaks_pattern }
   if poem.plain_feelings() > 1 { fail Refusal.too_plain }
 
-  heard = message(@poems, poem)
-  closeness = reception(@stranger, @poems, poem).move(@closeness)
-  ending = @ending_after(poem, heard, closeness)
+  standing = @standing_after(poem)
+  ending = standing.ending()
   prove if ending is some(:meeting(meeting)) {
     images_for(@poems, :promise).has(meeting.place)
       and images_for(@poems, :longing).has(meeting.hour)
   }
 
-  answered = @answer_to(heard, ending)
+  answered = @answer_to(standing.yours, ending)
   var poems = @poems + [poem]
-  theirs = @write_back(poems, heard, closeness, ending)
+  theirs = @write_back(poems, standing.yours, standing.closeness_after, ending)
   poems.push(theirs)
 
   if @teaches_from is none { @teaches_from = @poems.size }
   @poems = poems
   @answered = answered
-  @closeness = if ending is some(:meeting(_)) { whole_bow } else { closeness }
+  @closeness = if ending is some(:meeting(_)) { whole_bow } else { standing.closeness_after }
   @ending = ending
 }
 
-fn Exchange.ending_after(self, poem: Poem, heard: Message, closeness: Closeness) -> Ending? {
-  invited = @latest_message()
-  if heard is :invitation(place, hour) and @closeness == whole_bow {
-    proposer: Walker = if invited is :invitation(_, _) { :stranger } else { :you }
-    return :meeting(Meeting { place, hour, proposer })
+fn Exchange.standing_after(self, poem: Poem) -> Standing {
+  Standing {
+    night: @night(),
+    theirs: @latest_message(),
+    yours: message(@poems, poem),
+    you_said_parting: says(@poems, poem, :parting),
+    closeness_before: @closeness,
+    closeness_after: reception(@stranger, @poems, poem).move(@closeness),
   }
-
-  is_yes = heard is :feeling(:promise) and not says(@poems, poem, :parting)
-  if invited is :invitation(place, hour) and is_yes {
-    return :meeting(Meeting { place, hour, proposer: :stranger })
-  }
-
-  if heard is :goodbye { return :farewell(:chosen) }
-  if closeness == 0 { return :farewell(:estranged) }
-  if @night() == nights { :farewell(:moonset) } else { none }
 }
 
 // Someone who is leaving can't promise to stay.

@@ -1,4 +1,5 @@
 import ./closeness { hope }
+import ./ending { Meeting }
 import ./glossary { meaning }
 import ./phrase { Subject }
 import ./reading { images_in }

@@ -2,7 +2,7 @@
 // It takes only two tables from the rules, `hope_after` and `answer`, which have their own tests.
 import ./closeness { Mood, hope_after }
 import ./desk { Desk }
-import ./exchange { Ending, Meeting, Walker }
+import ./ending { Ending, Meeting, Walker }
 import ./games { Care, play, sample_games }
 import ./glossary { Entry, entries }
 import ./lessons { Lesson, learned_hope, lessons }

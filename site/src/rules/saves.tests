@@ -1,6 +1,7 @@
 // Exchanges that are under way, written as a save has them. Every test makes its own here.
 import json { Json }
-import ./exchange { Ending, Exchange }
+import ./ending { Ending }
+import ./exchange { Exchange }
 import ./phrase { Feeling }
 import ./poem { Pattern, Poem }
 import ./samples { haiku, quoted }

@@ -2,7 +2,8 @@
 import ../binding { footnote }
 import ../epilogue { ending_title, epilogue }
 import ../reader
-import ../rules/exchange { Ending, Exchange }
+import ../rules/ending { Ending }
+import ../rules/exchange { Exchange }
 import ../walk
 import ./letter { TheirSlip }
 
