@@ -1,14 +1,13 @@
 // A whole correspondence. The stranger's poems are at even positions, and yours are at odd ones.
 import json { Json }
-import random { Rng }
+import random
 import ./closeness { Closeness, best_gain, first_closeness, mood, reception, whole_bow }
-import ./compose { Kept, compose, compose_invitation, word_for }
 import ./ending { Ending, Standing, Walker }
-import ./glossary { gives, images_for, meaning }
-import ./phrase { Feeling, Image }
+import ./glossary { images_for, meaning }
+import ./phrase { Feeling }
 import ./poem { Pattern, Poem }
 import ./reading { Message, ends_on, is_wordless, message, says }
-import ./stranger { Stranger, answer, confidences, nights }
+import ./stranger { Stranger, answer, answer_given, nights, write_back, write_first }
 
 must only panic explicitly
 
@@ -50,7 +49,7 @@ pub fn Exchange.new(stranger: Stranger, pattern: Pattern, seed: u32) -> Exchange
   claim result.teaches_from is none
 
   var rng = random.stream(seed, 0)
-  first = compose([], pattern, confidences(stranger)[0], none, edit rng)
+  first = write_first(stranger, pattern, edit rng)
   Exchange { stranger, pattern, seed, poems: [first], closeness: first_closeness, ending: none }
 }
 
@@ -228,14 +227,13 @@ pub fn Exchange.reply(edit self, poem: Poem) {
       and images_for(@poems, :longing).has(meeting.hour)
   }
 
-  answered = @answer_to(standing.yours, ending)
-  var poems = @poems + [poem]
-  theirs = @write_back(poems, standing.yours, standing.closeness_after, ending)
+  var poems = @poems + [poem], rng = random.stream(@seed, @night())
+  theirs = write_back(@stranger, @pattern, poems, standing, ending, edit rng)
   poems.push(theirs)
 
   if @teaches_from is none { @teaches_from = @poems.size }
   @poems = poems
-  @answered = answered
+  @answered = answer_given(standing, ending)
   @closeness = if ending is some(:meeting(_)) { whole_bow } else { standing.closeness_after }
   @ending = ending
 }
@@ -249,98 +247,4 @@ fn Exchange.standing_after(self, poem: Poem) -> Standing {
     closeness_before: @closeness,
     closeness_after: reception(@stranger, @poems, poem).move(@closeness),
   }
-}
-
-// Someone who is leaving can't promise to stay.
-fn Exchange.answer_to(self, heard: Message, ending: Ending?) -> Feeling {
-  usual = answer(heard, mood(@closeness))
-  if usual == :promise and ending is some(:farewell(_)) { :sorrow } else { usual }
-}
-
-// `poems` ends with the poem that was heard, and `closeness` is what that poem has brought about.
-fn Exchange.write_back(
-  self,
-  poems: [Poem],
-  heard: Message,
-  closeness: Closeness,
-  ending: Ending?,
-) -> Poem {
-  proved require ending is not none or @night() < nights
-  proved require if heard is :invitation(place, hour) and ending is some(:meeting(_)) {
-    @closeness == whole_bow
-      and meaning(poems, place) == Feeling.promise
-      and meaning(poems, hour) == Feeling.longing
-  }
-
-  claim result.keeps(@pattern)
-  claim says(poems, result, @answer_to(heard, ending))
-  claim images_for(poems, @answer_to(heard, ending)).is_empty()
-    or not result.subjects().has(:feeling(@answer_to(heard, ending)))
-  claim says(poems, result, :parting) == (ending is some(:farewell(_)))
-  claim if ending is some(:farewell(_)) { not says(poems, result, :promise) }
-  claim if ending is none and message(poems, result) is :invitation(_, _) { closeness == whole_bow }
-  claim if ending is some(:meeting(_))
-      and (heard is :invitation(_, _) or message(poems, result) is :invitation(_, _)) {
-    message(poems, result) == heard
-  }
-
-  claim if ending is some(:meeting(meeting)) {
-    gives(result, meeting.place) is none and gives(result, meeting.hour) is none
-  }
-
-  var rng = random.stream(@seed, @night())
-  reply = @answer_to(heard, ending)
-
-  // To accept, they say your own two images back, whatever others mean the same.
-  if heard is :invitation(place, hour) and ending is some(:meeting(_)) {
-    return compose_invitation(poems, @pattern, place, place, hour, edit rng)
-  }
-
-  // The stranger waits a night after the bow is whole, so that you have the first chance to ask.
-  is_ready = @closeness == whole_bow and closeness == whole_bow and ending is none
-  if is_ready and invite(poems, @pattern, reply, edit rng) is some(poem) { return poem }
-
-  own: Feeling? = match ending {
-    some(:meeting(_)) => :gladness
-    some(:farewell(_)) => :parting
-    none => @confidence(poems, reply, closeness)
-  }
-
-  kept: Kept = if ending is some(:meeting(meeting)) { [meeting.place, meeting.hour] } else { [] }
-  compose(poems, @pattern, reply, own, edit rng, kept: kept)
-}
-
-// Returns none while the glossary lacks an image for the answer, for promise or for longing.
-fn invite(poems: [Poem], pattern: Pattern, reply: Feeling, edit rng: Rng) -> Poem? {
-  claim if result is some(poem) {
-    poem.keeps(pattern) and is_wordless(poem) and says(poems, poem, reply)
-  }
-
-  claim if result is some(poem) and says(poems, poem, :parting) { reply == :parting }
-
-  word = try word_for(poems, reply, edit rng)
-  place = try word_for(poems, :promise, edit rng)
-  hour = try word_for(poems, :longing, edit rng)
-  compose_invitation(poems, pattern, word, place, hour, edit rng)
-}
-
-// Returns what the stranger would like to add to their answer.
-fn Exchange.confidence(self, poems: [Poem], reply: Feeling, closeness: Closeness) -> Feeling? {
-  proved require @night() < nights
-  claim result != Feeling.parting
-  claim if closeness < whole_bow {
-    result != Feeling.promise and (reply != :promise or result != Feeling.longing)
-  }
-
-  if closeness == whole_bow {
-    needed = [Feeling.longing, Feeling.promise].first_where(it => images_for(poems, it).is_empty())
-    if needed is not none { return needed }
-  }
-
-  on_their_mind = confidences(@stranger)[@night()]
-  is_uneasy = closeness < @closeness or (on_their_mind == :longing and mood(closeness) == :wary)
-  own: Feeling = if is_uneasy { :doubt } else { on_their_mind }
-
-  // A promise and a longing together would be an invitation, and they aren't ready for that.
-  if own == reply or (own == :longing and reply == :promise) { none } else { own }
 }

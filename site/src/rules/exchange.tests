@@ -1,7 +1,7 @@
 import ./closeness { hope }
 import ./ending { Meeting }
 import ./glossary { meaning }
-import ./phrase { Subject }
+import ./phrase { Image, Subject }
 import ./reading { images_in }
 import ./samples { bell_and_pine, haiku, poem_on }
 import ./saves { midway }
