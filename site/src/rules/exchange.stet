@@ -138,11 +138,6 @@ pub fn Exchange.reply(edit self, poem: Poem) {
     (@ending is some(:meeting(_))) == (old @closeness == whole_bow)
   }
 
-  // Nobody meets unless one of them proposed it without plain words.
-  claim if succeeds and @ending is some(:meeting(_)) {
-    message(old @poems, poem) is :invitation(_, _) or old @latest_message() is :invitation(_, _)
-  }
-
   // No meeting comes from a reply that says parting, plainly or by an image.
   claim if succeeds and says(old @poems, poem, :parting) { @ending is not some(:meeting(_)) }
 
@@ -166,7 +161,8 @@ pub fn Exchange.reply(edit self, poem: Poem) {
         or message(old @poems, poem) is :invitation(_, _))
   }
 
-  // A meeting is at the place and hour of the latest invitation, and credits whoever asked first.
+  // Nobody meets unless one of them proposed it. The meeting is at the place and hour of the latest
+  // invitation, and credits whoever asked first.
   claim if succeeds and @ending is some(:meeting(meeting)) {
     proposal = Message.invitation(meeting.place, meeting.hour)
     (meeting.proposer == :stranger) == (old @latest_message() is :invitation(_, _))
