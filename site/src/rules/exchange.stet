@@ -1,4 +1,5 @@
-// A whole correspondence. The stranger's poems are at even positions, and yours are at odd ones.
+// A whole correspondence, as it is saved. The stranger's poems are at even positions, and yours are
+// at odd ones.
 import json { Json }
 import random
 import ./closeness { Closeness, best_gain, first_closeness, mood, reception, whole_bow }
@@ -94,6 +95,9 @@ pub fn Exchange.is_from_earlier_rules(self, position: Int) -> Bool {
 
 // Leaves your poem under the stone, and takes the stranger's answer from there.
 pub fn Exchange.reply(edit self, poem: Poem) {
+  // --- What is refused, and what is kept ---
+
+  // A reply is refused only for these three reasons, and then nothing changes.
   claim succeeds == (old @ending is none and poem.keeps(@pattern) and poem.plain_feelings() <= 1)
   claim if fails { identical(self, old self) }
   claim @pattern == old @pattern and @stranger == old @stranger and @seed == old @seed
@@ -103,6 +107,8 @@ pub fn Exchange.reply(edit self, poem: Poem) {
 
   // The first reply under these rules is marked, and the mark never moves.
   claim if succeeds { @teaches_from == (old @teaches_from else old @poems.size) }
+
+  // --- Their answer ---
 
   // The stranger reads your poem by the history of its images, and answers that. In a farewell,
   // sorrow takes the place of promise.
@@ -123,6 +129,8 @@ pub fn Exchange.reply(edit self, poem: Poem) {
       or not @latest().subjects().has(:feeling(feeling))
   }
 
+  // --- The moonbow ---
+
   // The moonbow moves by how the reply is received, and a meeting makes it whole.
   claim if succeeds {
     @closeness
@@ -133,9 +141,24 @@ pub fn Exchange.reply(edit self, poem: Poem) {
       }
   }
 
+  // A meeting that is out of reach doesn't come, and never comes back within reach.
+  claim if succeeds and old @is_out_of_reach() {
+    @ending is not some(:meeting(_)) and @is_out_of_reach()
+  }
+
+  // --- A meeting ---
+
   // An invitation is accepted once the bow is whole.
   claim if succeeds and message(old @poems, poem) is :invitation(_, _) {
     (@ending is some(:meeting(_))) == (old @closeness == whole_bow)
+  }
+
+  // If they have asked, a reply that ends on promise says yes, unless it says parting. The only
+  // other way to say yes is to ask them back.
+  claim if succeeds and old @latest_message() is :invitation(_, _) {
+    (@ending is some(:meeting(_)))
+      == ((ends_on(old @poems, poem, :promise) and not says(old @poems, poem, :parting))
+        or message(old @poems, poem) is :invitation(_, _))
   }
 
   // No meeting comes from a reply that says parting, plainly or by an image.
@@ -146,19 +169,6 @@ pub fn Exchange.reply(edit self, poem: Poem) {
     old @closeness == whole_bow
       and not images_for(old @poems, :longing).is_empty()
       and not images_for(old @poems, :promise).is_empty()
-  }
-
-  // A meeting that is out of reach doesn't come, and never comes back within reach.
-  claim if succeeds and old @is_out_of_reach() {
-    @ending is not some(:meeting(_)) and @is_out_of_reach()
-  }
-
-  // If they have asked, a reply that ends on promise says yes, unless it says parting. The only
-  // other way to say yes is to ask them back.
-  claim if succeeds and old @latest_message() is :invitation(_, _) {
-    (@ending is some(:meeting(_)))
-      == ((ends_on(old @poems, poem, :promise) and not says(old @poems, poem, :parting))
-        or message(old @poems, poem) is :invitation(_, _))
   }
 
   // Nobody meets unless one of them proposed it. The meeting is at the place and hour of the latest
@@ -186,6 +196,8 @@ pub fn Exchange.reply(edit self, poem: Poem) {
       meaning(@poems, image) == meaning(@poems[..@poems.size - 1], image)
     }
   }
+
+  // --- A farewell ---
 
   // Each farewell comes exactly when it is due. If several are, the first of these is the one told.
   spec is_goodbye = is_wordless(poem) and says(old @poems, poem, :parting)
@@ -224,8 +236,8 @@ pub fn Exchange.reply(edit self, poem: Poem) {
   }
 
   var poems = @poems + [poem], rng = random.stream(@seed, @night())
-  theirs = write_back(@stranger, @pattern, poems, standing, ending, edit rng)
-  poems.push(theirs)
+  written_back = write_back(@stranger, @pattern, poems, standing, ending, edit rng)
+  poems.push(written_back)
 
   if @teaches_from is none { @teaches_from = @poems.size }
   @poems = poems
