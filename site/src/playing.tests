@@ -15,6 +15,13 @@ pub const full_draft: [Str] = [
   "ink blurred by the mist",
 ]
 
+// This reply echoes the moth, and ends on comfort.
+pub const comforting: [Str] = [
+  "the moth dries its wings",
+  "a heron in the shallows",
+  "you are not alone",
+]
+
 // Puts this text in place of all that is saved, and reloads the page.
 pub fn load(tab: BrowserTab, save: Str, area: TabStorageArea = :unsent) {
   tab.store(area, "waterfall", save)
@@ -47,6 +54,16 @@ pub fn open_earlier_save(history: [Str], closeness: Int = 5) -> BrowserTab {
 // Opens the page just after poem 3, in which the stranger asks with the bell and the pine.
 pub fn open_when_asked() -> BrowserTab {
   open_midway(bell_and_pine + ["- bell pine"], closeness: 15)
+}
+
+// This is an invitation once the pine means longing and the fox promise.
+pub const pine_and_fox = "the water goes on / one pine clinging to the cliff / a fox stops to drink"
+
+// The moth and the pine mean longing, and the boat and the fox mean promise. Then they write
+// `theirs`.
+pub fn open_with_four_words(theirs: Str) -> BrowserTab {
+  history: [Str] = ["moth - longing", "boat - promise", "pine - longing", "fox - promise"]
+  open_midway(history + [theirs], closeness: 15)
 }
 
 // Opens the last screen of an exchange of five poems, in which the pine was turned.

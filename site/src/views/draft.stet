@@ -1,6 +1,6 @@
 // Your reply as it takes shape. Each line has a drop for each syllable, which fills as you write.
 import ../binding { poem_label }
-import ../notes { preview }
+import ../notes/your_draft { preview }
 import ../rules/desk { Desk }
 import ../rules/poem { LineNumber, Poem }
 import ../walk

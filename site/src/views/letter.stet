@@ -1,6 +1,6 @@
 // The stranger's latest poem, with its images and what your draft does with each.
 import ../binding { poem_label }
-import ../notes { gloss, how_they_read, stance_label, what_they_hope, what_they_say }
+import ../notes/their_poem { gloss, how_they_read, stance_label, what_they_hope, what_they_say }
 import ../rules/desk { Desk }
 import ../rules/exchange { Exchange }
 import ../rules/phrase { Image }

@@ -1,5 +1,5 @@
 // The caption under the picture, which says how near the two of you are to a meeting.
-import ../notes { how_it_landed, next_step }
+import ../notes/caption { how_it_landed, next_step }
 import ../rules/closeness { whole_bow }
 import ../rules/exchange { Exchange }
 

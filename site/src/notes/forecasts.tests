@@ -1,14 +1,16 @@
 // What the notes say of a draft is compared with what happens once it is sent.
-import ./notes { how_it_landed, how_they_read, next_step, preview, what_they_hope }
-import ./rules/closeness { mood }
-import ./rules/ending { Ending, Meeting }
-import ./rules/games { sample_games }
-import ./rules/glossary { meaning }
-import ./rules/phrase { Feeling, Image }
-import ./rules/reading { message }
-import ./rules/samples { haiku }
-import ./rules/saves { midway }
-import ./rules/stranger { answer }
+import ../rules/closeness { mood }
+import ../rules/ending { Ending, Meeting }
+import ../rules/games { sample_games }
+import ../rules/glossary { meaning }
+import ../rules/phrase { Feeling, Image }
+import ../rules/reading { message }
+import ../rules/samples { haiku }
+import ../rules/saves { midway }
+import ../rules/stranger { answer }
+import ./caption { how_it_landed, next_step }
+import ./their_poem { how_they_read, what_they_hope }
+import ./your_draft { preview }
 
 test "a reply brings a meeting or a goodbye exactly when its last note said that it would" {
   for desks in sample_games() {
