@@ -2,6 +2,7 @@
 import ../rules/closeness { first_closeness, hope, reception, whole_bow }
 import ../rules/exchange { Exchange }
 import ../rules/glossary { images_for }
+import ../rules/phrase { Image }
 import ../rules/stranger { nights }
 
 must only panic explicitly
@@ -57,31 +58,46 @@ pub fn next_step(exchange: Exchange) -> Text {
         or images_for(exchange.poems, :promise).is_empty())
   }
 
-  is_whole = exchange.closeness == whole_bow
-  if is_whole and exchange.latest_message() is :invitation(promised, longed) {
-    return "They are asking. To say yes, put the {longed.name} and the {promised.name} in one poem, with no plain feeling."
-  }
-
   hour = images_for(exchange.poems, :longing).first()
   place = images_for(exchange.poems, :promise).first()
-  if is_whole and hour is some(longed) and place is some(promised) {
-    return "To ask, put the {longed.name} and the {promised.name} in one poem, with no plain feeling."
+  match (exchange.closeness == whole_bow, hour, place) {
+    (true, some(longed), some(promised)) => how_to_meet(exchange, longed, promised)
+    (is_whole, _, _) => shortfall(exchange, needs(is_whole, hour, place))
   }
+}
 
-  if exchange.night() == nights { return too_late }
+// They ask only once nothing is lacking. A yes should then use their images, and not any others.
+fn how_to_meet(exchange: Exchange, hour: Image, place: Image) -> Text {
+  match exchange.latest_message() {
+    :invitation(their_place, their_hour) =>
+      "They are asking. To say yes, {recipe(their_hour, their_place)}"
+    else => "To ask, {recipe(hour, place)}"
+  }
+}
 
+fn recipe(hour: Image, place: Image) -> Text {
+  "put the {hour.name} and the {place.name} in one poem, with no plain feeling."
+}
+
+// No two of these cases overlap, so their order doesn't matter.
+fn shortfall(exchange: Exchange, needed: [Text]) -> Text {
+  is_last_night = exchange.night() == nights
   is_dim = exchange.closeness < first_closeness
-  if exchange.is_out_of_reach() {
-    return if is_dim { "{out_of_reach} {going_out}" } else { out_of_reach }
+  match (is_last_night, exchange.is_out_of_reach(), is_dim) {
+    (true, _, _) => too_late
+    (false, true, true) => "{out_of_reach} {going_out}"
+    (false, true, false) => out_of_reach
+    (false, false, true) => going_out
+    (false, false, false) => "To meet by the ninth night, you still need {listed(needed)}."
   }
+}
 
-  if is_dim { return going_out }
-
-  var needs = List<Text>()
-  if not is_whole { needs.push("the whole bow") }
-  if hour is none { needs.push("an image for longing") }
-  if place is none { needs.push("an image for promise") }
-  "To meet by the ninth night, you still need {listed(needs)}."
+fn needs(is_whole: Bool, hour: Image?, place: Image?) -> List<Text> {
+  var needed = List<Text>()
+  if not is_whole { needed.push("the whole bow") }
+  if hour is none { needed.push("an image for longing") }
+  if place is none { needed.push("an image for promise") }
+  needed
 }
 
 // Joins words as in "this, that and the other".
