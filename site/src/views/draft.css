@@ -6,9 +6,6 @@ header { display: flex; align-items: start; gap: 0.5rem; margin-top: -0.4rem }
 header h2 { flex: 1; margin: 0; padding-top: 0.4rem }
 header button { min-height: 0; padding-block: 0.4rem; font-size: 0.8rem; line-height: 1; color: var(--faded-ink) }
 
-/* A browser moves a tap by up to 16px, and one that misses the swap by 16px must not reach Clear. */
-header button + button { margin-left: 26px }
-
 .margin p:last-child { color: var(--moonlight) }
 
 .line {

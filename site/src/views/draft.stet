@@ -4,6 +4,7 @@ import ../notes/your_draft { preview }
 import ../rules/desk { Desk }
 import ../rules/poem { LineNumber, Poem }
 import ../walk
+import ./stray_presses { DoubleClickGuard, clear_margin_pixels }
 import ./verse { Words }
 
 pub view Draft(desk: Desk) {
@@ -16,7 +17,9 @@ pub view Draft(desk: Desk) {
           <button class="link" aria-disabled={not desk.can_swap()} on.click={walk.swap()}>
             "Swap first and last"
           </button>
-          <button class="link" on.click={walk.clear()}>"Clear"</button>
+          <button class="link" style.margin-left="{clear_margin_pixels}px" on.click={walk.clear()}>
+            "Clear"
+          </button>
         }
       </header>
       <DraftLine desk={desk} line={0}/>
@@ -33,22 +36,14 @@ view DraftLine(desk: Desk, line: LineNumber) {
   live beats = desk.exchange.pattern.beats[line]
   live used = @beats - desk.room(line)
   live is_current = desk.line == line and not desk.is_finished()
-  var last_taken: Int? = none
-
-  // The rest of a double click would take whichever phrase has slid under the pointer. A browser
-  // also counts quick taps on two neighbors as a double, though each of those was aimed.
-  fn take_back(at: Int, press: PointerEvent) {
-    if press.click_count > 1 and (not press.touch or @last_taken == at) { return }
-    @last_taken = at
-    walk.take_back(line, at)
-  }
+  var guard = DoubleClickGuard()
 
   <div class="line" class.current={@is_current}>
     for at, phrase in desk.draft.lines[line] key at {
       <button
         class="plain placed"
         aria-label="Take back “{phrase.text}”"
-        on.click={take_back(at, event)}
+        on.click={if @guard.admit(event, at) { walk.take_back(line, at) }}
       >
         <Words phrase={phrase}/>
       </button>

@@ -9,7 +9,8 @@ import ../rules/reading { images_in, stance }
 import ./glyph { Glyph }
 import ./verse { Verse }
 
-pub view Letter(desk: Desk, on.pick: Image) {
+// `on.look_up` is told which of their images was pressed, so that the tray can show its phrases.
+pub view Letter(desk: Desk, on.look_up: Image) {
   var shows_hint = false
 
   <section class="letter" aria-label="Their poem">
@@ -17,7 +18,7 @@ pub view Letter(desk: Desk, on.pick: Image) {
     <div class="margin">
       <ul>
         for image in images_in(desk.exchange.latest()) {
-          <li><TheirImage desk={desk} image={image} on.pick={on.pick(image)}/></li>
+          <li><TheirImage desk={desk} image={image} on.look_up={on.look_up(image)}/></li>
         }
       </ul>
       <p>
@@ -38,10 +39,10 @@ pub view TheirSlip(exchange: Exchange) {
   </div>
 }
 
-view TheirImage(desk: Desk, image: Image, on.pick) {
+view TheirImage(desk: Desk, image: Image, on.look_up) {
   live taken = stance(desk.exchange.poems, desk.draft, image)
 
-  <button class="plain their-image" on.click={on.pick()}>
+  <button class="plain their-image" on.click={on.look_up()}>
     <Glyph image={image}/>
     <span class="gloss"><b>{image.name}</b> " {gloss(desk.exchange.poems, image)}"</span>
     if desk.draft != Poem {} {

@@ -9,31 +9,14 @@ import ../walk
 import ./draft { Draft }
 import ./letter { Letter }
 import ./shelf { ShelfDialog }
+import ./stray_presses { SecondTapGuard }
 import ./tray { Tray }
-
-const second_tap_ms = 1500.0
-
-// A finger drifts, and a browser moves each tap by up to 16 pixels toward the nearest button.
-const fingertip_pixels = 32.0
-
-// Whether a press is another tap on the spot of an earlier one. A key counts no clicks, and has no
-// spot.
-fn repeats(press: PointerEvent, earlier: PointerEvent) -> Bool {
-  (right, down) = (press.client_x - earlier.client_x, press.client_y - earlier.client_y)
-  press.click_count > 0
-    and earlier.click_count > 0
-    and press.time_stamp - earlier.time_stamp <= second_tap_ms
-    and (right * right + down * down).sqrt() <= fingertip_pixels
-}
 
 pub view Night(desk: Desk) {
   live exchange = desk.exchange
   var subject = Subject.image(images_in(desk.exchange.latest()).first() else :heron)
   var shows_shelf = false
-  var picks = List<PointerEvent>()
-
-  // The footer can appear under the finger that finishes a draft, so its buttons ask this first.
-  fn is_aimed(press: PointerEvent) -> Bool { not @picks.any(pick => repeats(press, pick)) }
+  var footer_guard = SecondTapGuard()
 
   <div class="evening">
     <header>
@@ -52,18 +35,21 @@ pub view Night(desk: Desk) {
       </div>
     </header>
     <div class="papers">
-      <Letter desk={desk} on.pick={@subject = :image(value)}/>
+      <Letter desk={desk} on.look_up={@subject = :image(value)}/>
       <Draft desk={desk}/>
     </div>
-    <Tray desk={desk} subject={edit @subject} on.pick={@picks.push(value)}/>
+    <Tray desk={desk} subject={edit @subject} on.pick={@footer_guard.note_pick(value)}/>
     <footer>
-      <button class="ghost" on.click={if is_aimed(event) { walk.start_over(@exchange.seed) }}>
+      <button
+        class="ghost"
+        on.click={if @footer_guard.allows(event) { walk.start_over(@exchange.seed) }}
+      >
         "Start over"
       </button>
       <button
         class="primary"
         disabled={not desk.is_finished()}
-        on.click={if is_aimed(event) { walk.send() }}
+        on.click={if @footer_guard.allows(event) { walk.send() }}
       >
         "Leave it under the stone"
       </button>

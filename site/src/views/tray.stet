@@ -8,6 +8,7 @@ import ../rules/reading { is_wordless }
 import ../walk
 import ./glyph { Glyph }
 
+// `on.pick` is told of each press that adds a phrase to the draft.
 pub view Tray(desk: Desk, edit subject: Subject, on.pick: PointerEvent) {
   <section class="tray" aria-label="Phrases">
     <tabs.Tabs
