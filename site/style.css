@@ -65,7 +65,27 @@ h1, h2, h3 { font-weight: 400; letter-spacing: 0 }
 .margin { font-size: 0.9rem; line-height: 1.35; color: var(--dim) }
 .margin p { margin: 0; line-height: inherit }
 
-/* The picture hangs like a scroll beside the page, or above it on a narrow screen. */
+/* The layouts, with their sizes in pixels. CSS can't name a query, so each sheet repeats the ones
+   that it needs, under a comment that starts with the layout's name. Change all of them together.
+
+   Wide, from 1021 wide. The picture is beside the page, and the two poems are side by side.
+     It is what holds outside any query, and views/night.css has one for it.
+   Narrow, up to 1020 wide. The picture is above the page.
+     This sheet, views/night.css and views/progress.css have its query.
+   Phone, up to 720 wide, or narrow and up to 500 high. The poems are stacked, and the tray is tight.
+     views/night.css, draft.css and tray.css have its query, and views/layout.tests compares them.
+
+   A phone is sideways if it is at least 540 wide and up to 500 high, and is otherwise upright. Only
+   two things depend on that, and their queries are nested in the phone's. They share the 540.
+
+                Tabs to a row (tray.css)   The draft is pinned (draft.css)
+     Upright    5                          from 450 high
+     Sideways   10                         from 270 high
+
+   Apart from the layouts, the type is smaller up to 1200 wide, here and in views/tray.css, and is
+   larger on a very large screen. The book is a dialog, and views/book.css has sizes of its own. */
+
+/* The picture hangs like a scroll beside the page. */
 .night {
   display: grid;
   grid-template-columns: minmax(0, min(34vw, 66vh)) minmax(0, 1fr);
@@ -91,17 +111,22 @@ h1, h2, h3 { font-weight: 400; letter-spacing: 0 }
   padding: 1.1rem 2rem 1.1rem 1.4rem;
 }
 
-/* On a phone, a new screen scrolls to its poem, with as much of the moonbow as there is room for. */
+/* Where the picture is above the page, a new screen scrolls to its heading and leaves this much in
+   sight above it. At 390 wide, 21rem just reaches the top of the moonbow. Their poem matters more,
+   so a short window first keeps 22rem, which holds the heading and that poem with a little to spare. */
 #heading { scroll-margin-top: clamp(0.5rem, 100dvh - 22rem, 21rem) }
 
+/* Larger type. */
 @media (min-width: 1700px) and (min-height: 920px) {
   :root { font-size: 118%; --font-size: 20px }
 }
 
+/* Smaller type. */
 @media (max-width: 1200px) {
   :root { --verse-size: 1.1rem }
 }
 
+/* Narrow: the picture is above the page. */
 @media (max-width: 1020px) {
   .night { grid-template-columns: minmax(0, 1fr); align-content: start }
 

@@ -58,12 +58,14 @@ header button { min-height: 0; padding-block: 0.4rem; font-size: 0.8rem; line-he
   .drop.filled { border-color: CanvasText; background: CanvasText }
 }
 
-/* On a phone, the draft stays in sight above the tray, upright or sideways, even if the browser's
-   bars take some room. */
-@media (max-width: 720px) and (min-height: 450px),
-  (min-width: 540px) and (max-width: 1020px) and (min-height: 270px) and (max-height: 500px) {
-  .slip { position: sticky; top: 0; z-index: 1; padding-block: 0.4rem 0.3rem }
-  .line, .measure { min-height: 2.1rem }
-  .placed { padding-bottom: 0.3rem }
-  .margin { min-height: 4.1em }
+/* Phone: the draft stays in sight above the tray. site/style.css lists the layouts. */
+@media (max-width: 720px), (max-width: 1020px) and (max-height: 500px) {
+  /* These heights allow for the browser's bars. Below them, the draft would leave no room for the
+     phrases. A phone held sideways needs less, since it has half as many rows of tabs. */
+  @media (min-height: 450px), (min-width: 540px) and (min-height: 270px) {
+    .slip { position: sticky; top: 0; z-index: 1; padding-block: 0.4rem 0.3rem }
+    .line, .measure { min-height: 2.1rem }
+    .placed { padding-bottom: 0.3rem }
+    .margin { min-height: 4.1em }
+  }
 }

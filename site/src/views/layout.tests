@@ -25,6 +25,31 @@ fn height_of_footer(tab: BrowserTab) -> F64 {
 
 fn top_of_footer(tab: BrowserTab) -> F64 { top_of(tab, css(".evening > footer")) }
 
+const night_sheet: Str = embed "night.css"
+const draft_sheet: Str = embed "draft.css"
+const tray_sheet: Str = embed "tray.css"
+
+// Returns the query that follows a sheet's comment about phones.
+fn phone_query(sheet: Str) -> Text? {
+  Text(
+    try (try sheet.cut_text("/* Phone:").1).lines().first_where(line => line.starts_with("@media"))
+  )
+}
+
+test "every sheet means the same by a phone" {
+  query = phone_query(night_sheet) else panic("night.css has no query for a phone")
+  expect phone_query(draft_sheet) == query and phone_query(tray_sheet) == query
+}
+
+test "on a phone, the draft is pinned only if that leaves room for the phrases" {
+  set_time_limit(120s)
+  (width, height, is_pinned) =
+    each((539, 450, true), (539, 449, false), (540, 270, true), (540, 269, false))
+  tab = open_at(width, height)
+  tab.scroll_by(css(".tray"), 0.0, top_of(tab, css(".tray")))
+  expect (top_of(tab, css(".draft .slip")) >= 0.0) == is_pinned
+}
+
 test "the layout changes at each of its edges" {
   set_time_limit(120s)
   (width, height, poems, tabs_in_first_row) = each(

@@ -1,6 +1,8 @@
+/* site/style.css lists the layouts, and the queries that must change together. */
+
 .evening { display: flex; flex-direction: column; gap: 0.8rem; min-width: 0 }
 
-/* The desk hangs from a fixed height, so that it stays still while its notes grow and shrink. */
+/* Wide: the desk hangs from a fixed height, so that it stays still while its notes grow and shrink. */
 @media (min-width: 1021px) {
   .evening { min-height: calc(100dvh - 2.2rem); padding-top: max(0px, 50dvh - 24rem) }
 }
@@ -18,7 +20,7 @@ hgroup p { margin: 0; font-style: italic; color: var(--dim) }
   gap: 0.7rem 1.3rem;
 }
 
-/* The button that leaves a poem is always in sight, but on a narrow screen only once it is ready. */
+/* The button that leaves a poem stays in sight. */
 footer {
   position: sticky;
   bottom: 0;
@@ -32,6 +34,7 @@ footer {
   background: var(--night);
 }
 
+/* Narrow: it is pinned only once the draft is ready to leave. */
 @media (max-width: 1020px) {
   footer:has(.primary:disabled) { position: static }
 }
@@ -39,6 +42,7 @@ footer {
 footer .ghost { font-weight: 400; color: var(--dim) }
 footer .primary { padding: 0.6rem 1.3rem; font-size: 1.05rem }
 
+/* Phone: the two poems are stacked. */
 @media (max-width: 720px), (max-width: 1020px) and (max-height: 500px) {
   .papers { display: contents }
 }

@@ -12,6 +12,7 @@ h2 span { margin-left: 0.3rem; color: var(--gold) }
 p { margin: 0; line-height: 1.3 }
 .next { color: var(--moonlight) }
 
+/* Narrow: the caption comes after the picture, and no longer lies over it. */
 @media (max-width: 1020px) {
   .progress { position: relative; inset: auto; margin-top: -1.6rem; padding: 1rem; text-align: center }
 }

@@ -75,11 +75,13 @@
 
 .obstacle { min-height: 1.5em; margin: 0.3rem 0 0; font-size: 0.88rem; color: var(--dim) }
 
+/* Smaller type. */
 @media (max-width: 1200px) {
   .tray :global([role="tab"]) { font-size: 0.8rem }
 }
 
-/* At 390 by 700, the tabs and all of a subject's phrases fit beneath the draft. */
+/* Phone: at 390 by 700, the tabs and all of a subject's phrases fit beneath the draft.
+   site/style.css lists the layouts. */
 @media (max-width: 720px), (max-width: 1020px) and (max-height: 500px) {
   .tray :global([role="tablist"]) { padding-bottom: 0.3rem }
   .tray :global([role="tabpanel"]) { padding-top: 0.4rem }
@@ -93,9 +95,9 @@
 
   /* Whatever takes the focus is scrolled clear of the draft. */
   .tray :global(button) { scroll-margin-top: 10rem }
-}
 
-/* A phone held sideways has the width for ten tabs to a row, and needs the height. */
-@media (max-width: 720px) and (min-height: 501px), (max-width: 539px) {
-  .tray :global([role="tablist"]) { grid-template-columns: repeat(5, minmax(0, 1fr)) }
+  /* An upright phone has five tabs to a row. Sideways, it has the width for ten, and needs the height. */
+  @media (min-height: 501px), (max-width: 539px) {
+    .tray :global([role="tablist"]) { grid-template-columns: repeat(5, minmax(0, 1fr)) }
+  }
 }
