@@ -1,10 +1,15 @@
 // The page as a whole, from the first screen to an ending.
 import test_tabs { BrowserTab, css, open_tab }
 import ./clues { clue }
-import ./playing { hint, leave, open_earlier_save }
+import ./notes/their_poem { how_they_read }
+import ./notes/your_draft { preview }
+import ./playing { draft_notes, full_draft, hint, leave, open_earlier_save }
 import ./rules/closeness { hope_after }
+import ./rules/exchange { Exchange }
+import ./rules/glossary { meaning }
 import ./rules/phrase { Feeling, Image }
-import ./rules/samples { bell_and_pine, phrase_named }
+import ./rules/reading { images_in }
+import ./rules/samples { bell_and_pine, phrase_named, quoted }
 
 with test_tabs
 
@@ -17,6 +22,47 @@ test "lifting the stone finds a poem, which is still there after a reload" {
   expect lines.size == 3
   tab.reload()
   expect tab.texts(css(".letter .verse p")) == lines
+}
+
+const heron_as_comfort = "They read your heron as comfort, and answered with gladness."
+
+test "README.md's first reply can be picked as it says" {
+  tab = open_tab("/")
+  tab.click("Lift the stone")
+  has_heron = tab.texts(css(".gloss b")).has("heron")
+  for (name, phrase) in [
+    ("heron", "a heron stands still, 5 syllables"),
+    ("comfort", "let me carry half of it, 7 syllables"),
+    ("and, but…", "ink blurred by the mist, 5 syllables"),
+  ] {
+    tab.click(css("[role=tab] .name", text: name))
+    tab.click(phrase)
+  }
+
+  expect draft_notes(tab).last() == "It ends on comfort, so that is what they will answer."
+  tab.click(leave)
+  expect tab.texts(css(".letter .margin p"))[0].starts_with(heron_as_comfort)
+  expect tab.texts(css(".progress h2")) == ["The moonbow {if has_heron { 7 } else { 5 }} of 15"]
+}
+
+test "README.md's first reply works whichever two images the first poem has" {
+  reply = quoted(full_draft.join(" / "))
+  var drawn = Set<List<Image>>()
+  for seed in 0..1000 {
+    var exchange = Exchange(:baker, :haiku, u32(seed))
+    images = images_in(exchange.latest())
+    drawn.add(images)
+    expect exchange.latest_message() == :feeling(:sorrow)
+    expect preview(exchange, reply).last()
+      == "It ends on comfort, so that is what they will answer."
+
+    exchange.reply(reply)
+    expect how_they_read(exchange) == heron_as_comfort
+    expect exchange.closeness == if images.has(:heron) { 7 } else { 5 }
+    expect meaning(exchange.poems, :heron) == Feeling.comfort
+  }
+
+  expect drawn.size == 10 * 9
 }
 
 // Presses a phrase of this size under the tab that has this name.

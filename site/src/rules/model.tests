@@ -1,4 +1,4 @@
-// README.md's "How to play", written out again with a notebook, and compared with whole games.
+// README.md's rules, written out again with a notebook, and compared with whole games.
 // It takes only two tables from the rules, `hope_after` and `answer`, which have their own tests.
 import ./closeness { Mood, hope_after }
 import ./desk { Desk }
