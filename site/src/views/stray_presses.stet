@@ -55,6 +55,7 @@ pub fn DoubleClickGuard.admit(edit self, press: PointerEvent, position: Int) -> 
 
 // --- A tap that just misses the swap ---
 
-// "Clear" is beside the swap, and asks nothing. A tap that misses the swap by 16 pixels, and is then
-// nudged, must still fall short of it. With their row's own gap, this sets them 34 pixels apart.
+// "Clear" is beside the swap, and asks nothing. A tap that misses the swap by 16 pixels, and is
+// then nudged, must still fall short of it. With their row's own gap, this sets them 34 pixels
+// apart.
 pub const clear_margin_pixels = 26
